@@ -1,0 +1,13 @@
+# Notes
+
+## Open questions about the spec
+- It doesn't say how a change is measured. Here each component's change is divided by that component's largest size anywhere in the history, so that the model's units don't matter.
+- It doesn't say whether a run that used every round, and whose last change was still large, has converged. Here it has, since every boundary is then the accurate integrator's.
+
+## Rules that must always hold
+1. I get the same boundaries, states and round count, bit for bit, on any number of threads.
+2. Each round makes one more slice agree with the accurate integrator run serially, and no later round disturbs it. Running every round gives me the serial result.
+3. A run is called converged only if its last change was below my tolerance, or it ran every round. Any other run says that it stopped early.
+4. The number of rounds that I'm told is the number that ran, and is never more than I allowed.
+5. I'm never handed a NaN or an infinity as a state. A forecast that blows up costs me time, and never the answer.
+6. Only boundary states are kept, so more steps cost me no more memory, and tens of millions of them take seconds.
