@@ -1,0 +1,69 @@
+// Cuts a stretch of time into slices, and each slice into steps. Nothing here depends on the
+// machine.
+
+// A step is located by a float that counts half steps too, and past this that would round.
+const max_steps = 1 << 52
+
+pub type Count = Int where 1 <= it <= max_steps
+
+// The equal steps that one integrator takes through the whole history.
+pub data Grid { start_time: F64, step_size: F64, steps_per_slice: Count }
+
+// How many steps come before a slice.
+pub fn Grid.steps_before(self, slice: Size) -> F64 { F64(slice) * F64(@steps_per_slice) }
+
+// The time after a number of steps. It isn't a running total, so it's the same wherever a run
+// began.
+pub inline fn Grid.time_after(self, steps: F64) -> F64 { steps.mul_add(@step_size, @start_time) }
+
+pub type PlanError = time_not_finite | count_below_one | too_many_steps
+
+PlanError is Shown {
+  fn text(self) -> LogLine {
+    match self {
+      :time_not_finite => "the start time, the end time and their difference must be finite"
+      :count_below_one => "a plan needs at least one slice, and one step of each kind in a slice"
+      :too_many_steps => "a plan can have at most 2^52 steps of each kind"
+    }
+  }
+}
+
+pub type Plan {
+  pub readonly start_time: F64,
+  pub readonly end_time: F64,
+  pub readonly slices: Count,
+  pub readonly fine_steps_per_slice: Count,
+  pub readonly coarse_steps_per_slice: Count,
+}
+
+// Plans a history in slices of equal length. The accurate integrator crosses each one in
+// `fine_steps_per_slice` steps, and the cheap one in `coarse_steps_per_slice`.
+pub fn Plan.new(
+  start_time: F64,
+  end_time: F64,
+  slices: Int,
+  fine_steps_per_slice: Int,
+  coarse_steps_per_slice: Int,
+) -> Plan fails PlanError {
+  if not (end_time - start_time).is_finite() { fail :time_not_finite }
+  if slices < 1 or fine_steps_per_slice < 1 or coarse_steps_per_slice < 1 { fail :count_below_one }
+  if max(fine_steps_per_slice, coarse_steps_per_slice) > max_steps / slices { fail :too_many_steps }
+
+  Plan { start_time, end_time, slices, fine_steps_per_slice, coarse_steps_per_slice }
+}
+
+// The time of a boundary. Boundary 0 is the start, and slice k runs from boundary k to k + 1.
+pub fn Plan.boundary_time(self, boundary: Int) -> F64 {
+  require 0 <= boundary <= @slices
+
+  grid = fine_grid(self)
+  if boundary == @slices { @end_time } else { grid.time_after(grid.steps_before(boundary)) }
+}
+
+pub fn fine_grid(plan: Plan) -> Grid { grid_of(plan, plan.fine_steps_per_slice) }
+pub fn coarse_grid(plan: Plan) -> Grid { grid_of(plan, plan.coarse_steps_per_slice) }
+
+fn grid_of(plan: Plan, steps_per_slice: Count) -> Grid {
+  step_size = (plan.end_time - plan.start_time) / (F64(plan.slices) * F64(steps_per_slice))
+  Grid { start_time: plan.start_time, step_size, steps_per_slice }
+}
