@@ -4,11 +4,13 @@ pub module
 
 import ./engine/plan as plans
 import ./engine/runge_kutta
+import ./models/star
 
 pub type Count = plans.Count
 
 pub type Plan = plans.Plan
 pub type PlanError = plans.PlanError
+pub type Star = star.Star
 
 // The start, or the accurate integrator's state at this boundary, holds a NaN or an infinity.
 pub data NotFinite { boundary: Int }
