@@ -2,22 +2,16 @@
 
 pub module
 
+import ./engine/estimate as estimates { is_finite }
 import ./engine/plan as plans
 import ./engine/runge_kutta
 import ./models/star
 
 pub type Count = plans.Count
-
+pub type NotFinite = estimates.NotFinite
 pub type Plan = plans.Plan
 pub type PlanError = plans.PlanError
 pub type Star = star.Star
-
-// The start, or the accurate integrator's state at this boundary, holds a NaN or an infinity.
-pub data NotFinite { boundary: Int }
-
-NotFinite is Shown {
-  fn text(self) -> LogLine { "the state at boundary {@boundary} isn't finite" }
-}
 
 // Runs the accurate integrator alone, on one core, and returns the state at each boundary.
 // `rates(time, state)` is the model: it says how fast each component of the state is changing.
@@ -38,5 +32,3 @@ pub fn integrate_serially<n>(
 
   states
 }
-
-fn is_finite<n>(state: [F64; n]) -> Bool { state.all(x => x.is_finite()) }
