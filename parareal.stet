@@ -2,8 +2,9 @@
 
 pub module
 
-import ./engine/estimate as estimates { is_finite }
+import ./engine/estimate as estimates { Estimate, is_finite }
 import ./engine/plan as plans
+import ./engine/rerun
 import ./engine/runge_kutta
 import ./models/star
 
@@ -13,8 +14,68 @@ pub type Plan = plans.Plan
 pub type PlanError = plans.PlanError
 pub type Star = star.Star
 
+pub data Options {
+  // A run has converged once a round's change is below this. With 0.0, every round is run.
+  tolerance: F64 where it >= 0.0 = 1e-9,
+  // With none, the only limit is the plan's number of slices.
+  max_rounds: Size? = none,
+}
+
+// The states at a plan's boundaries, from its start to its end.
+pub data History<n> {
+  times: List<F64>,
+  states: List<[F64; n]>,
+  // `states[..=rounds]` are the serial run's, bit for bit.
+  rounds: Size,
+  // The most that the last round moved a component at any boundary, as a fraction of that
+  // component's largest size in the history. It's infinite if there was nothing to compare.
+  last_change: F64,
+}
+
+// A run that stopped early has only its best guess. If the cheap integrator blew up, that history
+// ends at the last boundary that was finite.
+pub type Outcome<n> = converged(History<n>) | stopped_early(History<n>)
+
+// Finds the state at each of the plan's boundaries, using every core. `rates(time, state)` is the
+// model: it says how fast each component of the state is changing. It's also asked about states
+// that are only guesses, so it should return NaN, and not panic, for one that it can't handle.
+pub fn integrate<n>(
+  plan: Plan,
+  start: [F64; n],
+  rates: pure fn(F64, [F64; n]) -> [F64; n] uses nothing,
+  options: Options = Options {},
+) -> Outcome<n> fails NotFinite {
+  coarse = plans.coarse_grid(plan)
+  fine = plans.fine_grid(plan)
+
+  var estimate = Estimate.forecast(plan.slices, start, (slice, state) => {
+    runge_kutta.cross_slice(coarse, slice, state, rates)
+  })
+
+  var change = F64.infinity()
+  while estimate.rounds < plan.slices and not (change < options.tolerance) {
+    if estimate.rounds == options.max_rounds {
+      return :stopped_early(history_of(plan, estimate, change))
+    }
+
+    ends = rerun.cross_slices(fine, estimate.rounds, estimate.open_starts(), rates)
+    next = estimate.corrected(ends, (slice, state) => {
+      runge_kutta.cross_slice(coarse, slice, state, rates)
+    })
+
+    change = next.change_from(estimate)
+    estimate = next
+  }
+
+  :converged(history_of(plan, estimate, change))
+}
+
+fn history_of<n>(plan: Plan, estimate: Estimate<n>, last_change: F64) -> History<n> {
+  times = List.filled_by(estimate.states.size, boundary => plan.boundary_time(boundary))
+  History { times, states: estimate.states, rounds: estimate.rounds, last_change }
+}
+
 // Runs the accurate integrator alone, on one core, and returns the state at each boundary.
-// `rates(time, state)` is the model: it says how fast each component of the state is changing.
 pub fn integrate_serially<n>(
   plan: Plan,
   start: [F64; n],

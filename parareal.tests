@@ -31,3 +31,130 @@ test "a serial run names the first boundary that isn't finite" {
     boundary: 5,
   }
 }
+
+// A forced, damped pendulum. Its rates depend on the time, so a slice run out of place shows.
+fn pendulum(time: F64, state: [F64; 2]) -> [F64; 2] {
+  [state[1], 0.5 * time.cos() - state[0].sin() - 0.1 * state[1]]
+}
+
+fn Outcome.history<n>(self) -> History<n> {
+  match self {
+    :converged(history) | :stopped_early(history) => history
+  }
+}
+
+fn bits<n>(states: [[F64; n]]) -> List<List<u64>> { states.map(state => state.map(x => x.bits())) }
+
+fn largest_gap<n>(a: [[F64; n]], b: [[F64; n]]) -> F64 {
+  require a.size == b.size
+
+  var gap = 0.0
+  for k in 0..a.size {
+    for i in 0..n { gap = max(gap, (a[k][i] - b[k][i]).abs()) }
+  }
+
+  gap
+}
+
+type Few = Int where 1 <= it <= 12
+
+test "each round brings one more slice into exact agreement" (
+  slices: Few,
+  fine: Few,
+  coarse: Few,
+  push: i8,
+) {
+  plan = Plan.new(-1.0, 9.0, slices, fine, coarse)
+  start = [0.0, F64(push) / 50.0]
+  serial = integrate_serially(plan, start, pendulum)
+  for rounds in 0..=slices {
+    outcome = integrate(plan, start, pendulum, Options { tolerance: 0.0, max_rounds: rounds })
+    history = outcome.history()
+    expect history.rounds == rounds and (outcome is :converged(_)) == (rounds == slices)
+    expect bits(history.states[..=rounds]) == bits(serial[..=rounds])
+  }
+}
+
+test "a run stops at the first round whose change is below the tolerance" {
+  tolerance = each(1e-2, 1e-6, 1e-10)
+  plan = Plan.new(0.0, 40.0, 20, 40, 4)
+  :converged(history) =
+    integrate(plan, [1.0, 0.0], pendulum, Options { tolerance }) else panic("stopped")
+  expect history.last_change < tolerance and history.rounds < 10
+  expect largest_gap(history.states, integrate_serially(plan, [1.0, 0.0], pendulum)) < tolerance
+  expect history.times == List.filled_by(21, k => 2.0 * F64(k))
+
+  just_enough =
+    integrate(plan, [1.0, 0.0], pendulum, Options { tolerance, max_rounds: history.rounds })
+  expect just_enough == :converged(history)
+
+  one_short =
+    integrate(plan, [1.0, 0.0], pendulum, Options { tolerance, max_rounds: history.rounds - 1 })
+  expect one_short is :stopped_early(early) and early.last_change >= tolerance
+}
+
+test "a change that equals the tolerance isn't below it" {
+  plan = Plan.new(0.0, 40.0, 20, 40, 4)
+  change = integrate(plan, [1.0, 0.0], pendulum, Options { max_rounds: 2 }).history().last_change
+  expect integrate(plan, [1.0, 0.0], pendulum, Options { tolerance: change }).history().rounds == 3
+}
+
+test "a forecast alone is never called converged" {
+  options = Options { tolerance: F64.infinity(), max_rounds: 0 }
+  outcome = integrate(Plan.new(0.0, 1.0, 4, 2, 2), [1.0, 0.0], spring, options)
+  expect outcome is :stopped_early(history) and history.states.size == 5
+}
+
+test "a model's units don't change when it converges" {
+  unit = F64(1).ldexp(each(-80, 80))
+  plan = Plan.new(0.0, 40.0, 20, 40, 4)
+  usual = integrate(plan, [1.0, 0.0], spring).history()
+  scaled = integrate(plan, [unit, 0.0], (_, y) => [y[1] * unit, -y[0] / unit]).history()
+  expect scaled.rounds == usual.rounds and scaled.last_change == usual.last_change
+}
+
+test "a star converges in few rounds to the serial history" {
+  star = Star {}
+  plan = Plan.new(0.0, 400.0, 64, 400, 32)
+  outcome = integrate(plan, Star.nudged(0.05), (_, state) => star.rates(state))
+  serial = integrate_serially(plan, Star.nudged(0.05), (_, state) => star.rates(state))
+  expect outcome is :converged(history) and history.rounds <= 5
+  expect largest_gap(outcome.history().states, serial) < 1e-9
+}
+
+test "a forecast that collapses the star still leads to the serial history" {
+  star = Star {}
+  plan = Plan.new(0.0, 400.0, 16, 400, each(1, 5))
+  early =
+    integrate(plan, Star.nudged(0.3), (_, state) => star.rates(state), Options { max_rounds: 2 })
+  expect early is :stopped_early(history)
+    and history.states.size < 17
+    and history.times.size == history.states.size
+
+  outcome = integrate(plan, Star.nudged(0.3), (_, state) => star.rates(state))
+  serial = integrate_serially(plan, Star.nudged(0.3), (_, state) => star.rates(state))
+  expect outcome is :converged(history) and bits(history.states) == bits(serial)
+}
+
+test "a history that isn't finite fails where the serial run does" {
+  plan = Plan.new(0.0, 8.0, 8, 4, 1)
+  expect integrate(plan, [F64.nan(), 0.0], spring) fails NotFinite { boundary: 0 }
+  expect integrate(plan, [0.0], (time, _) => undefined_after(4.5, time)) fails NotFinite {
+    boundary: 5,
+  }
+}
+
+test "a blow-up that only the accurate integrator sees isn't hidden by the forecast" {
+  // Only the fine steps land in the gap.
+  plan = Plan.new(0.0, 8.0, 8, 4, 1)
+  expect integrate(plan, [0.0], (time, _) => [
+    if 6.2 < time < 6.3 { F64.nan() } else { 1.0 },
+  ]) fails NotFinite { boundary: 7 }
+}
+
+test "one slice takes one round, and no time changes nothing" {
+  expect integrate(Plan.new(0.0, 1.0, 1, 9, 1), [1.0, 0.0], spring) is :converged(one)
+    and one.rounds == 1
+  expect integrate(Plan.new(3.0, 3.0, 5, 9, 1), [1.0, 0.0], spring) is :converged(still)
+    and still.states.all(state => state == [1.0, 0.0])
+}
