@@ -19,6 +19,10 @@ pub data Options {
   tolerance: F64 where it >= 0.0 = 1e-9,
   // With none, the only limit is the plan's number of slices.
   max_rounds: Size? = none,
+  // Lets each core run 8 slices of a long plan side by side, if the model is small. This never
+  // changes the answer. Turn it off for a model that can't use vector instructions, such as one
+  // that calls `pow`, if there are fewer than 8 slices for each core.
+  may_group_slices: Bool = true,
 }
 
 // The states at a plan's boundaries, from its start to its end.
@@ -47,6 +51,7 @@ pub fn integrate<n>(
 ) -> Outcome<n> fails NotFinite {
   coarse = plans.coarse_grid(plan)
   fine = plans.fine_grid(plan)
+  may_group = options.may_group_slices and rerun.is_worth_grouping(plan.slices)
 
   var estimate = Estimate.forecast(plan.slices, start, (slice, state) => {
     runge_kutta.cross_slice(coarse, slice, state, rates)
@@ -58,7 +63,7 @@ pub fn integrate<n>(
       return :stopped_early(history_of(plan, estimate, change))
     }
 
-    ends = rerun.cross_slices(fine, estimate.rounds, estimate.open_starts(), rates)
+    ends = rerun.cross_slices(fine, estimate.rounds, estimate.open_starts(), may_group, rates)
     next = estimate.corrected(ends, (slice, state) => {
       runge_kutta.cross_slice(coarse, slice, state, rates)
     })

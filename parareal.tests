@@ -158,3 +158,10 @@ test "one slice takes one round, and no time changes nothing" {
   expect integrate(Plan.new(3.0, 3.0, 5, 9, 1), [1.0, 0.0], spring) is :converged(still)
     and still.states.all(state => state == [1.0, 0.0])
 }
+
+test "grouping a long plan's slices doesn't change the outcome" {
+  plan = Plan.new(-1.0, 60.0, 261, 4, 1)
+  grouped = integrate(plan, [1.0, 0.0], pendulum)
+  expect grouped is :converged(history) and history.rounds > 1
+  expect grouped == integrate(plan, [1.0, 0.0], pendulum, Options { may_group_slices: false })
+}

@@ -15,9 +15,18 @@ fn main() {
   reckless = Plan.new(0.0, 4000.0, 150, 2000, 20)
   print("collapsing forecast", parareal.integrate(reckless, start, (_, state) => star.rates(state)))
 
-  short = Plan.new(-3.0, 100.0, 37, 2000, 10)
+  grouped = Plan.new(-3.0, 100.0, 259, 50, 2)
   every_round = Options { tolerance: 0.0 }
+  print("every round, grouped", parareal.integrate(grouped, [1.0, 0.0], pendulum, every_round))
+
+  short = Plan.new(-3.0, 100.0, 37, 2000, 10)
   print("every round", parareal.integrate(short, [1.0, 0.0], pendulum, every_round))
+
+  // Tests don't use the processor's real vector instructions, so this is checked here.
+  odd = Plan.new(0.0, 3000.0, 259, 500, 50)
+  all_rounds = parareal.integrate(odd, start, (_, state) => star.rates(state), every_round)
+  serial = parareal.integrate_serially(odd, start, (_, state) => star.rates(state))
+  Console.print("matches serial: {all_rounds is :converged(history) and history.states == serial}")
 }
 
 fn pendulum(time: F64, state: [F64; 2]) -> [F64; 2] {
