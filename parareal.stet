@@ -49,6 +49,25 @@ pub fn integrate<n>(
   rates: pure fn(F64, [F64; n]) -> [F64; n] uses nothing,
   options: Options = Options {},
 ) -> Outcome<n> fails NotFinite {
+  claim if succeeds and result is :converged(history) {
+    (history.last_change < options.tolerance or history.rounds == plan.slices)
+      and history.states.size == plan.slices + 1
+  }
+
+  claim if succeeds and result is :stopped_early(history) {
+    history.rounds == options.max_rounds
+      and history.rounds < plan.slices
+      and not (history.last_change < options.tolerance)
+  }
+
+  claim if succeeds and result is :converged(history) | :stopped_early(history) {
+    history.rounds <= min(plan.slices, options.max_rounds else plan.slices)
+      and history.times.size == history.states.size
+      and history.states.size > history.rounds
+      and identical(history.states[0], start)
+      and every state in history.states { state.all(x => x.is_finite()) }
+  }
+
   coarse = plans.coarse_grid(plan)
   fine = plans.fine_grid(plan)
   may_group = options.may_group_slices and rerun.is_worth_grouping(plan.slices)
@@ -59,6 +78,8 @@ pub fn integrate<n>(
 
   var change = F64.infinity()
   while estimate.rounds < plan.slices and not (change < options.tolerance) {
+    decreases plan.slices - estimate.rounds
+
     if estimate.rounds == options.max_rounds {
       return :stopped_early(history_of(plan, estimate, change))
     }

@@ -20,6 +20,9 @@ pub type Estimate<n> {
   // Where the cheap integrator ends each open slice.
   forecasts: List<[F64; n]>,
 }
+  claim @rounds < @states.size <= @slices + 1
+  claim @forecasts.size == min(@states.size, @slices) - @rounds
+  claim every state in @states { is_finite(state) }
 
 // The estimate before any round, from the cheap integrator alone.
 pub fn Estimate.forecast<n>(
@@ -27,6 +30,11 @@ pub fn Estimate.forecast<n>(
   start: [F64; n],
   cheap: pure fn(Size, [F64; n]) -> [F64; n] uses nothing,
 ) -> Estimate<n> fails NotFinite {
+  claim fails == not is_finite(start)
+  claim if succeeds {
+    result.slices == slices and result.rounds == 0 and identical(result.states[0], start)
+  }
+
   if not is_finite(start) { fail NotFinite { boundary: 0 } }
   sweep(slices, [start], [], [], cheap)
 }
@@ -41,6 +49,16 @@ pub fn Estimate.corrected<n>(
   cheap: pure fn(Size, [F64; n]) -> [F64; n] uses nothing,
 ) -> Estimate<n> fails NotFinite {
   require @rounds < @slices, accurate_ends.size == @open_starts().size
+
+  claim fails == not is_finite(accurate_ends[0])
+  claim if succeeds { result.slices == @slices and result.rounds == @rounds + 1 }
+
+  // What was settled stays as it was, and one more slice ends where the accurate integrator did.
+  claim if succeeds {
+    every k in 0..=@rounds { identical(result.states[k], @states[k]) }
+  }
+
+  claim if succeeds { identical(result.states[@rounds + 1], accurate_ends[0]) }
 
   // The first open slice began at a settled state, so its accurate end is final. It's taken as it
   // is, since adding a correction of zero would let in a forecast's NaN.
@@ -59,6 +77,12 @@ fn sweep<n>(
   old_forecasts: [[F64; n]],
   cheap: pure fn(Size, [F64; n]) -> [F64; n] uses nothing,
 ) -> Estimate<n> {
+  require 1 <= settled.size <= slices + 1, old_forecasts.size == accurate_ends.size
+  proved require every state in settled { is_finite(state) }
+
+  claim result.slices == slices and result.rounds == (old settled).size - 1
+  claim every k in 0..=result.rounds { identical(result.states[k], (old settled)[k]) }
+
   rounds = settled.size - 1
   var states = settled, forecasts = List<[F64; n]>()
   for slice in rounds..slices {
@@ -91,6 +115,8 @@ fn shifted<n>(accurate_end: [F64; n], old_forecast: [F64; n], forecast: [F64; n]
 // size in this estimate. It's infinite if either estimate stops short.
 pub fn Estimate.change_from<n>(self, earlier: Estimate<n>) -> F64 {
   require earlier.slices == @slices
+
+  claim if @states.size <= @slices { result == F64.infinity() }
 
   if @states.size <= @slices or earlier.states.size <= @slices { return F64.infinity() }
 
