@@ -11,3 +11,11 @@
 4. The number of rounds that I'm told is the number that ran, and is never more than I allowed.
 5. I'm never handed a NaN or an infinity as a state. A forecast that blows up costs me time, and never the answer.
 6. Only boundary states are kept, so more steps cost me no more memory, and tens of millions of them take seconds.
+
+## Other rules
+- Time may run backward, and a plan may span no time at all.
+- The first and last boundaries are exactly the plan's start and end, and the model is never asked about a time outside them.
+- The forecast isn't a round. With `max_rounds: 0`, a run returns the forecast, as stopped early.
+- Where a guess isn't finite, the estimate ends at the boundary before it, and later rounds try again from there. A run that's stopped meanwhile returns that shorter history.
+- A round's change is infinite if the estimate was short before or after it. So a run that used every round may have converged with an infinite `last_change`.
+- `NotFinite` names the same boundary as the serial run does, where boundary 0 is the start.

@@ -64,6 +64,15 @@ pub fn fine_grid(plan: Plan) -> Grid { grid_of(plan, plan.fine_steps_per_slice) 
 pub fn coarse_grid(plan: Plan) -> Grid { grid_of(plan, plan.coarse_steps_per_slice) }
 
 fn grid_of(plan: Plan, steps_per_slice: Count) -> Grid {
-  step_size = (plan.end_time - plan.start_time) / (F64(plan.slices) * F64(steps_per_slice))
-  Grid { start_time: plan.start_time, step_size, steps_per_slice }
+  span = plan.end_time - plan.start_time
+  steps = F64(plan.slices) * F64(steps_per_slice)
+  var grid = Grid { start_time: plan.start_time, step_size: span / steps, steps_per_slice }
+
+  // Rounding can put the last step just past the end, where a model may have no answer. The step
+  // was only rounded twice, so this takes a pass or two.
+  while (grid.time_after(steps) - plan.end_time) * span.sign() > 0.0 {
+    grid.step_size = grid.step_size.nextafter(0.0)
+  }
+
+  grid
 }

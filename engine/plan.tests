@@ -46,3 +46,13 @@ test "a plan has at most 2^52 steps" {
   expect Plan.new(0.0, 1.0, 4, 1, (1 << 50) + 1) fails :too_many_steps
   expect Plan.new(0.0, 1.0, Int.max_value(), Int.max_value(), 1) fails :too_many_steps
 }
+
+test "rounding never carries the last step past the end" {
+  (start_time, end_time) = each((0.0, 0.1), (0.3, 7.0), (-1e9, 0.7), (0.7, -3.1), (0.0, 1e-322))
+  plan = Plan.new(start_time, end_time, each(1..=7), each(1..=13), 3)
+  for grid in [fine_grid(plan), coarse_grid(plan)] {
+    last_time = grid.time_after(grid.steps_before(plan.slices))
+    expect min(start_time, end_time) <= last_time <= max(start_time, end_time)
+    expect (last_time - end_time).abs() <= 1e-15 * (end_time - start_time).abs() + 1e-321
+  }
+}
