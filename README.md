@@ -73,6 +73,6 @@ Only tested:
 - Results have the same bits on 1, 2, 3, 4, 7 and 16 threads (test/threads.sh), and in or out of vector lanes.
 - The integrator agrees with the textbook's and with exact solutions. The star has its predicted period and amplitude.
 - A forecast that blows up still leads to the serial answer.
-- The demo's 50 million steps converge in at most 6 rounds to the serial history (test/demo.sh). Its memory was measured by hand, and is a few megabytes.
+- The demo's 50 million steps converge in at most 6 rounds to the serial history (test/demo.sh). Its memory was measured by hand, at under 2 MB.
 
 Checked at run time: a plan's numbers, and that a tolerance isn't negative or NaN, which panics.
