@@ -1,0 +1,83 @@
+// Compares the package with the plain version of its method.
+
+import ../parareal { NotFinite, Options, Outcome, Plan, Star }
+import ./plain
+
+// Every bit of an outcome.
+fn printed<n>(outcome: Outcome<n>) -> Text {
+  (ending, history) = match outcome {
+    :converged(history) => ("converged", history)
+    :stopped_early(history) => ("stopped early", history)
+  }
+
+  times = history.times.map(time => time.bits())
+  states = history.states.map(state => state.map(x => x.bits()))
+  "{ending} after {history.rounds}, change {history.last_change.bits()}: {times} {states}"
+}
+
+fn expect_plain_outcome<n>(
+  plan: Plan,
+  start: [F64; n],
+  rates: pure fn(F64, [F64; n]) -> [F64; n] uses nothing,
+  options: Options,
+) {
+  expected = printed(plain.integrate(plan, start, rates, options)) catch e { "{e}" }
+  actual = printed(parareal.integrate(plan, start, rates, options)) catch e { "{e}" }
+  expect actual == expected
+}
+
+// Every component depends on the time and on its neighbor, so a step taken out of place shows. The
+// cubic term makes long steps blow up.
+fn ring<n>(time: F64, state: [F64; n]) -> [F64; n] {
+  var rates = [0.0; n]
+  for i in 0..n {
+    rates[i] = 0.1 * (time + F64(i)) - state[i] * state[i] * state[i] - state[(i + 1) % n]
+  }
+
+  rates
+}
+
+fn expect_plain_ring<n>(plan: Plan, push: F64, options: Options) {
+  expect_plain_outcome(plan, [push; n], (time, state) => ring(time, state), options)
+}
+
+type Slices = Int where 1 <= it <= 150
+type FineSteps = Int where 1 <= it <= 40
+type Few = Int where 1 <= it <= 4
+
+test "generated runs give the plain outcome" (
+  slices: Slices,
+  fine: FineSteps,
+  coarse: Few,
+  span: i8,
+  push: i8,
+  round_limit: Few,
+  digits: Few,
+  may_group_slices: Bool,
+) {
+  plan = Plan.new(0.5, 0.5 + F64(span) / 2.0, slices, fine, coarse)
+  tolerance = F64(1e-3).powi(digits)
+  options = Options { tolerance, max_rounds: round_limit - 1, may_group_slices }
+  expect_plain_ring<2>(plan, F64(push) / 32.0, options)
+}
+
+test "a model of any size gives the plain outcome" {
+  plan = Plan.new(0.5, 9.0, each(5, 37, 70), 19, 1)
+  options = Options { max_rounds: 3 }
+  expect_plain_ring<1>(plan, 0.5, options)
+  expect_plain_ring<4>(plan, 0.5, options)
+  expect_plain_ring<8>(plan, 0.5, options)
+  expect_plain_ring<20>(plan, 0.5, options)
+  expect_plain_ring<33>(plan, 0.5, options)
+}
+
+test "a star gives the plain outcome, whether or not its forecast collapses" {
+  star = Star {}
+  plan = Plan.new(0.0, 400.0, 70, 50, each(1, 2, 30))
+  expect_plain_outcome(plan, Star.nudged(0.3), (_, state) => star.rates(state), Options {})
+}
+
+test "a run of every round gives the plain outcome" {
+  plan = Plan.new(0.5, 9.0, each(1..=9), 3, 1)
+  expect_plain_ring<2>(plan, each(0.5, 1.5, 9.0), Options { tolerance: 0.0 })
+}
