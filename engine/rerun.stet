@@ -4,9 +4,9 @@ import parallel
 import ./plan { Grid }
 import ./runge_kutta { lanes }
 
-// With more components than this, the lanes spill out of the registers, and were measured to gain
-// little or to lose.
-const max_grouped_components = 8
+// With more components than this, the compiler doesn't vectorize the lanes, and they only cost
+// time.
+const max_grouped_components = 32
 
 // Groups make fewer jobs for the threads. A package can't ask how many cores there are, so it only
 // groups a plan that has enough slices to keep 32 busy.

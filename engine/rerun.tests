@@ -29,6 +29,7 @@ test "grouped or not, each slice ends exactly where it would alone" {
   expect_plain_ends<3>(first_slice, count, may_group)
   expect_plain_ends<8>(first_slice, count, may_group)
   expect_plain_ends<9>(first_slice, count, may_group)
+  expect_plain_ends<33>(first_slice, count, may_group)
 }
 
 test "a slice that blows up doesn't spoil the others in its group" {

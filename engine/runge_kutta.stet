@@ -1,25 +1,37 @@
 // The classical fourth-order Runge-Kutta method. With a plan's short steps it's the accurate
 // integrator, and with its long ones the cheap integrator.
 
+import hint
 import ./plan { Grid }
 
 pub const lanes = 8
 
+// With more components than this, a joined state spills out of the registers.
+const max_joined_components = 8
+
 // Returns the state at the end of a slice, given the state at its start.
-pub simd fn cross_slice<n>(
+pub fn cross_slice<n>(
   grid: Grid,
   slice: Size,
   start: [F64; n],
   rates: pure fn(F64, [F64; n]) -> [F64; n] uses nothing,
 ) -> [F64; n] {
+  hint.no_inline()
+
   first_step = grid.steps_before(slice)
-  run(grid, start, (steps, state) => rates(grid.time_after(first_step + steps), state))
+  var state = start
+  for step in 0..grid.steps_per_slice {
+    state = after_step(grid.step_size, state, (part, stage) => {
+      rates(grid.time_after(first_step + F64(step) + part), stage)
+    })
+  }
+
+  state
 }
 
-// Does what `cross_slice` does for `lanes` slices in a row, and gives the same bits. One slice's
-// steps each wait for the last, so a small model leaves the processor time for several at once.
-// They're joined into one long state, laid out so that each component fills a vector.
-pub simd fn cross_side_by_side<n>(
+// Does what `cross_slice` does for `lanes` slices at once, and gives the same bits. They're laid
+// out as one long state, in which each component fills a vector.
+pub fn cross_side_by_side<n>(
   grid: Grid,
   slices: [Size; lanes],
   starts: [[F64; n]; lanes],
@@ -31,17 +43,11 @@ pub simd fn cross_side_by_side<n>(
     for i in 0..n { joined_start[i * lanes + lane] = starts[lane][i] }
   }
 
-  joined_end = run(grid, joined_start, (steps, joined) => {
-    var joined_rates = [0.0; n * lanes]
-    for lane in 0..lanes {
-      var state = [0.0; n]
-      for i in 0..n { state[i] = joined[i * lanes + lane] }
-      lane_rates = rates(grid.time_after(first_steps[lane] + steps), state)
-      for i in 0..n { joined_rates[i * lanes + lane] = lane_rates[i] }
-    }
-
-    joined_rates
-  })
+  joined_end = if n <= max_joined_components {
+    run_joined<n>(grid, first_steps, joined_start, rates)
+  } else {
+    run_lane_by_lane<n>(grid, first_steps, joined_start, rates)
+  }
 
   var ends = starts
   for lane in 0..lanes {
@@ -51,29 +57,79 @@ pub simd fn cross_side_by_side<n>(
   ends
 }
 
-// Takes one slice's steps. `rates_after` is given the number of steps so far, in place of a time.
-inline fn run<n>(
+// Steps the long state as if it were one model's. One slice's stages each wait for the last, so a
+// small model leaves the processor time for several at once.
+simd fn run_joined<n>(
   grid: Grid,
-  start: [F64; n],
-  rates_after: pure fn(F64, [F64; n]) -> [F64; n] uses nothing,
-) -> [F64; n] {
-  whole = grid.step_size
-  half = whole / 2.0
-  sixth = whole / 6.0
-
-  var state = start
+  first_steps: [F64; lanes],
+  start: [F64; n * lanes],
+  rates: pure fn(F64, [F64; n]) -> [F64; n] uses nothing,
+) -> [F64; n * lanes] {
+  var joined = start
   for step in 0..grid.steps_per_slice {
-    steps = F64(step)
-    k1 = rates_after(steps, state)
-    k2 = rates_after(steps + 0.5, add_scaled(state, k1, half))
-    k3 = rates_after(steps + 0.5, add_scaled(state, k2, half))
-    k4 = rates_after(steps + 1.0, add_scaled(state, k3, whole))
-    for i in 0..n {
-      state[i] = ((k2[i] + k3[i]).mul_add(2.0, k1[i]) + k4[i]).mul_add(sixth, state[i])
+    joined = after_step(grid.step_size, joined, (part, stage) => {
+      var joined_rates = [0.0; n * lanes]
+      for lane in 0..lanes {
+        var state = [0.0; n]
+        for i in 0..n { state[i] = stage[i * lanes + lane] }
+        lane_rates = rates(grid.time_after(first_steps[lane] + F64(step) + part), state)
+        for i in 0..n { joined_rates[i * lanes + lane] = lane_rates[i] }
+      }
+
+      joined_rates
+    })
+  }
+
+  joined
+}
+
+// Takes a whole step in each lane, in a loop that the compiler vectorizes. This mustn't be `simd`,
+// or be inlined in a function that is. There the compiler would vectorize the model's own loops in
+// place of this one, which is several times slower. Its `mul_add`s still get it AVX2.
+fn run_lane_by_lane<n>(
+  grid: Grid,
+  first_steps: [F64; lanes],
+  start: [F64; n * lanes],
+  rates: pure fn(F64, [F64; n]) -> [F64; n] uses nothing,
+) -> [F64; n * lanes] {
+  hint.no_inline()
+
+  var joined = start
+  for step in 0..grid.steps_per_slice {
+    for lane in 0..lanes {
+      var state = [0.0; n]
+      for i in 0..n { state[i] = joined[i * lanes + lane] }
+      next = after_step(grid.step_size, state, (part, stage) => {
+        rates(grid.time_after(first_steps[lane] + F64(step) + part), stage)
+      })
+
+      for i in 0..n { joined[i * lanes + lane] = next[i] }
     }
   }
 
-  state
+  joined
+}
+
+// The state one step later. `rates_at` is given the part of the step that has passed, in place of a
+// time.
+inline fn after_step<n>(
+  step_size: F64,
+  state: [F64; n],
+  rates_at: pure fn(F64, [F64; n]) -> [F64; n] uses nothing,
+) -> [F64; n] {
+  half = step_size / 2.0
+  sixth = step_size / 6.0
+  k1 = rates_at(0.0, state)
+  k2 = rates_at(0.5, add_scaled(state, k1, half))
+  k3 = rates_at(0.5, add_scaled(state, k2, half))
+  k4 = rates_at(1.0, add_scaled(state, k3, step_size))
+
+  var next = [0.0; n]
+  for i in 0..n {
+    next[i] = ((k2[i] + k3[i]).mul_add(2.0, k1[i]) + k4[i]).mul_add(sixth, state[i])
+  }
+
+  next
 }
 
 inline fn add_scaled<n>(state: [F64; n], rates: [F64; n], duration: F64) -> [F64; n] {
