@@ -19,9 +19,9 @@ pub data Options {
   tolerance: F64 where it >= 0.0 = 1e-9,
   // With none, the only limit is the plan's number of slices.
   max_rounds: Size? = none,
-  // Lets each core run 8 slices of a long plan side by side, if the model is small. This never
-  // changes the answer. Turn it off for a model that can't use vector instructions, such as one
-  // that calls `pow`, if there are fewer than 8 slices for each core.
+  // Lets each core run 8 or 16 slices side by side, if the model has up to 32 components. This
+  // never changes the answer. Turn it off for a model that can't use vector instructions, such as
+  // one that calls `pow`, if there are fewer than 32 slices for each core.
   may_group_slices: Bool = true,
 }
 
@@ -49,18 +49,18 @@ pub fn integrate<n>(
   rates: pure fn(F64, [F64; n]) -> [F64; n] uses nothing,
   options: Options = Options {},
 ) -> Outcome<n> fails NotFinite {
-  claim if succeeds and result is :converged(history) {
+  tested claim if succeeds and result is :converged(history) {
     (history.last_change < options.tolerance or history.rounds == plan.slices)
       and history.states.size == plan.slices + 1
   }
 
-  claim if succeeds and result is :stopped_early(history) {
+  tested claim if succeeds and result is :stopped_early(history) {
     history.rounds == options.max_rounds
       and history.rounds < plan.slices
       and not (history.last_change < options.tolerance)
   }
 
-  claim if succeeds and result is :converged(history) | :stopped_early(history) {
+  tested claim if succeeds and result is :converged(history) | :stopped_early(history) {
     history.rounds <= min(plan.slices, options.max_rounds else plan.slices)
       and history.times.size == history.states.size
       and history.states.size > history.rounds
@@ -70,7 +70,6 @@ pub fn integrate<n>(
 
   coarse = plans.coarse_grid(plan)
   fine = plans.fine_grid(plan)
-  may_group = options.may_group_slices and rerun.is_worth_grouping(plan.slices)
 
   var estimate = Estimate.forecast(plan.slices, start, (slice, state) => {
     runge_kutta.cross_slice(coarse, slice, state, rates)
@@ -84,7 +83,15 @@ pub fn integrate<n>(
       return :stopped_early(history_of(plan, estimate, change))
     }
 
-    ends = rerun.cross_slices(fine, estimate.rounds, estimate.open_starts(), may_group, rates)
+    var ends = copy estimate.open_starts()
+    stretch = rerun.Stretch {
+      grid: fine,
+      first_slice: estimate.rounds,
+      steps_done: 0,
+      steps: fine.steps_per_slice,
+    }
+
+    rerun.advance_slices(stretch, edit ends, options.may_group_slices, rates)
     next = estimate.corrected(ends, (slice, state) => {
       runge_kutta.cross_slice(coarse, slice, state, rates)
     })

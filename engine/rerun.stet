@@ -1,58 +1,108 @@
-// The concurrent half of parareal: crosses many slices at once, each from a state of its own.
+// The concurrent half of parareal: advances many slices at once, each from a state of its own.
 
 import parallel
 import ./plan { Grid }
-import ./runge_kutta { lanes }
+import ./runge_kutta
+
+// A group of slices fills one vector of AVX-512, or two. One vector's steps each wait for the last,
+// so two take hardly longer, as long as the model is small enough to keep both in the registers.
+const one_vector = 8
+const two_vectors = 16
+const max_components_in_two_vectors = 4
 
 // With more components than this, the compiler doesn't vectorize the lanes, and they only cost
 // time.
 const max_grouped_components = 32
 
-// Groups make fewer jobs for the threads. A package can't ask how many cores there are, so it only
-// groups a plan that has enough slices to keep 32 busy.
-const min_grouped_slices = 32 * lanes
+// The same steps in each of some neighboring slices: `steps` of them, after the `steps_done` that
+// each has taken already.
+pub data Stretch { grid: Grid, first_slice: Size, steps_done: Size, steps: Size }
 
-pub fn is_worth_grouping(slices: Size) -> Bool { slices >= min_grouped_slices }
+// The grid's number for a step of the stretch, in its slice at `offset`.
+fn Stretch.step_number(self, offset: Size, step: Size) -> F64 {
+  @grid.steps_before(@first_slice + offset) + F64(@steps_done + step)
+}
 
-// Returns where each slice ends, for the slices from `first_slice` on. A slice's end depends on its
-// start alone, so it doesn't matter which thread or lane takes it.
-pub fn cross_slices<n>(
-  grid: Grid,
-  first_slice: Size,
-  starts: [[F64; n]],
+// Carries each slice's state through the stretch. Where it ends depends on that state alone, so it
+// doesn't matter which thread or lane takes it.
+pub fn advance_slices<n>(
+  stretch: Stretch,
+  edit states: [[F64; n]],
   may_group: Bool,
   rates: pure fn(F64, [F64; n]) -> [F64; n] uses nothing,
-) -> List<[F64; n]> {
-  if n <= max_grouped_components {
-    if may_group and starts.size >= lanes {
-      return cross_in_groups(grid, first_slice, starts, rates)
+) {
+  if n <= max_components_in_two_vectors and may_group and states.size >= two_vectors {
+    advance_in_groups<n, two_vectors>(stretch, edit states, rates)
+  } else if n <= max_grouped_components and may_group and states.size >= one_vector {
+    advance_in_groups<n, one_vector>(stretch, edit states, rates)
+  } else {
+    states.parallel_each((offset, edit state) => {
+      first_step = stretch.step_number(offset, 0)
+      state = runge_kutta.advance(stretch.grid, first_step, stretch.steps, state, rates)
+    })
+  }
+}
+
+// Shares the slices evenly among as many groups as they can fill, so that no lane is left empty.
+fn advance_in_groups<n, lanes>(
+  stretch: Stretch,
+  edit states: [[F64; n]],
+  rates: pure fn(F64, [F64; n]) -> [F64; n] uses nothing,
+) {
+  require states.size >= lanes
+
+  groups = states.size / lanes
+  (size, larger_groups) = (states.size / groups, states.size % groups)
+  bounds = List.filled_by(groups + 1, k => k * size + min(k, larger_groups))
+  parallel.parts(edit states, bounds, (k, edit group) => {
+    part = Stretch { ..stretch, first_slice: stretch.first_slice + bounds[k] }
+    advance_group<n, lanes>(part, edit group, rates)
+  })
+}
+
+// Advances a group on one core. If it has more slices than lanes, they take turns: the stretch is
+// cut into a piece for each lane, and the lanes go round and round the slices, a piece at a time.
+fn advance_group<n, lanes>(
+  stretch: Stretch,
+  edit states: [[F64; n]],
+  rates: pure fn(F64, [F64; n]) -> [F64; n] uses nothing,
+) {
+  require states.size >= lanes
+
+  piece = if states.size > lanes { stretch.steps / lanes } else { 0 }
+  if piece > 0 {
+    for pass in 0..states.size {
+      take_turns<n, lanes>(Stretch { ..stretch, steps: piece }, pass * lanes, edit states, rates)
     }
   }
 
-  parallel.filled_by(
-    starts.size,
-    k => runge_kutta.cross_slice(grid, first_slice + k, starts[k], rates),
-  )
+  done = piece * lanes
+  rest = Stretch { ..stretch, steps_done: stretch.steps_done + done, steps: stretch.steps - done }
+  take_turns<n, lanes>(rest, 0, edit states, rates)
+  for offset in lanes..states.size {
+    first_step = rest.step_number(offset, 0)
+    states[offset] = runge_kutta.advance(rest.grid, first_step, rest.steps, states[offset], rates)
+  }
 }
 
-fn cross_in_groups<n>(
-  grid: Grid,
-  first_slice: Size,
-  starts: [[F64; n]],
+// Takes one turn in each lane. Every slice has a turn at the first piece, then every slice at the
+// piece that follows it, and so on. With a slice for each lane, no slice is in two at once.
+fn take_turns<n, lanes>(
+  first_piece: Stretch,
+  first_turn: Size,
+  edit states: [[F64; n]],
   rates: pure fn(F64, [F64; n]) -> [F64; n] uses nothing,
-) -> List<[F64; n]> {
-  var ends = copy starts
-  ends.parallel_chunks(lanes, (offset, edit group) => {
-    // A short group's spare lanes repeat its first slice, so that the model is never asked about a
-    // time past the plan's end.
-    var slices: [Size; lanes] = [first_slice + offset; lanes], states = [group[0]; lanes]
-    for lane, start in group {
-      slices[lane] = first_slice + offset + lane
-      states[lane] = start
-    }
+) {
+  require states.size >= lanes
 
-    group.copy_from(runge_kutta.cross_side_by_side(grid, slices, states, rates)[..group.size])
-  })
+  var first_steps = [0.0; lanes], starts = [[0.0; n]; lanes]
+  for lane in 0..lanes {
+    (pieces_done, offset) = ((first_turn + lane) / states.size, (first_turn + lane) % states.size)
+    first_steps[lane] = first_piece.step_number(offset, pieces_done * first_piece.steps)
+    starts[lane] = states[offset]
+  }
 
-  ends
+  Stretch { grid, steps, .. } = first_piece
+  ends = runge_kutta.advance_side_by_side(grid, first_steps, steps, starts, rates)
+  for lane in 0..lanes { states[(first_turn + lane) % states.size] = ends[lane] }
 }

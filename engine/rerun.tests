@@ -1,4 +1,4 @@
-const grid = Grid { start_time: 0.3, step_size: 0.1, steps_per_slice: 3 }
+const grid = Grid { start_time: 0.3, step_size: 0.01, steps_per_slice: 35 }
 
 // Every component depends on the time and on its neighbor, so a mix-up of lanes shows.
 fn ring<n>(time: F64, state: [F64; n]) -> [F64; n] {
@@ -10,10 +10,20 @@ fn ring<n>(time: F64, state: [F64; n]) -> [F64; n] {
   rates
 }
 
-fn expect_plain_ends<n>(first_slice: Size, count: Size, may_group: Bool) {
+fn whole_slices(first_slice: Size) -> Stretch {
+  Stretch { grid, first_slice, steps_done: 0, steps: grid.steps_per_slice }
+}
+
+// Crosses the slices in two stretches, of which the first has `pause` steps.
+fn expect_plain_ends<n>(first_slice: Size, count: Size, may_group: Bool, pause: Size) {
   starts = List.filled_by(count, k => ring(F64(k), [0.5; n]))
-  ends = cross_slices(grid, first_slice, starts, may_group, (time, state) => ring(time, state))
-  expect ends.size == count
+  before = Stretch { ..whole_slices(first_slice), steps: pause }
+  after = Stretch { ..before, steps_done: pause, steps: grid.steps_per_slice - pause }
+  var ends = copy starts
+  for stretch in [before, after] {
+    advance_slices(stretch, edit ends, may_group, (time, state) => ring(time, state))
+  }
+
   for k, end in ends {
     plain =
       runge_kutta.cross_slice(grid, first_slice + k, starts[k], (time, state) => ring(time, state))
@@ -23,28 +33,33 @@ fn expect_plain_ends<n>(first_slice: Size, count: Size, may_group: Bool) {
 
 test "grouped or not, each slice ends exactly where it would alone" {
   first_slice = each(0, 5)
-  count = each(0..=25)
+  count = each(0..=35)
   may_group = each(false, true)
-  expect_plain_ends<1>(first_slice, count, may_group)
-  expect_plain_ends<3>(first_slice, count, may_group)
-  expect_plain_ends<8>(first_slice, count, may_group)
-  expect_plain_ends<9>(first_slice, count, may_group)
-  expect_plain_ends<33>(first_slice, count, may_group)
+  expect_plain_ends<1>(first_slice, count, may_group, 0)
+  expect_plain_ends<3>(first_slice, count, may_group, 0)
+  expect_plain_ends<8>(first_slice, count, may_group, 0)
+  expect_plain_ends<9>(first_slice, count, may_group, 0)
+  expect_plain_ends<33>(first_slice, count, may_group, 0)
+}
+
+test "pausing after any step doesn't change where a slice ends" {
+  expect_plain_ends<2>(5, each(3, 11, 16, 25), true, each(0..=35))
 }
 
 test "a slice that blows up doesn't spoil the others in its group" {
-  var starts = List.filled(8, [0.5])
-  starts[3] = [F64.nan()]
-  ends = cross_slices(grid, 0, starts, true, (time, state) => ring(time, state))
-  for k, end in ends { expect end[0].is_nan() == (k == 3) }
+  var states = List.filled(each(8, 21), [0.5])
+  states[3] = [F64.nan()]
+  advance_slices(whole_slices(0), edit states, true, (time, state) => ring(time, state))
+  for k, end in states { expect end[0].is_nan() == (k == 3) }
 }
 
-test "spare lanes don't run past the last slice" {
-  last_time = grid.time_after(grid.steps_before(9))
-  ends = cross_slices(grid, 0, List.filled(9, [0.0]), true, (time, _) => {
+test "no lane runs past the last slice" {
+  var states = List.filled(each(9, 17), [0.0])
+  last_time = grid.time_after(grid.steps_before(states.size))
+  advance_slices(whole_slices(0), edit states, true, (time, _) => {
     if time > last_time { panic("past the end") }
     [1.0]
   })
 
-  expect ends.size == 9
+  expect states.all(state => state == states[0] and state[0] > 0.0)
 }

@@ -4,8 +4,6 @@
 import hint
 import ./plan { Grid }
 
-pub const lanes = 8
-
 // With more components than this, a joined state spills out of the registers.
 const max_joined_components = 8
 
@@ -16,11 +14,22 @@ pub fn cross_slice<n>(
   start: [F64; n],
   rates: pure fn(F64, [F64; n]) -> [F64; n] uses nothing,
 ) -> [F64; n] {
+  advance(grid, grid.steps_before(slice), grid.steps_per_slice, start, rates)
+}
+
+// Returns the state after some steps, the first of which is the grid's step number `first_step`.
+// Taking them in several calls gives the same bits as taking them in one.
+pub fn advance<n>(
+  grid: Grid,
+  first_step: F64,
+  steps: Size,
+  start: [F64; n],
+  rates: pure fn(F64, [F64; n]) -> [F64; n] uses nothing,
+) -> [F64; n] {
   hint.no_inline()
 
-  first_step = grid.steps_before(slice)
   var state = start
-  for step in 0..grid.steps_per_slice {
+  for step in 0..steps {
     state = after_step(grid.step_size, state, (part, stage) => {
       rates(grid.time_after(first_step + F64(step) + part), stage)
     })
@@ -29,24 +38,24 @@ pub fn cross_slice<n>(
   state
 }
 
-// Does what `cross_slice` does for `lanes` slices at once, and gives the same bits. They're laid
-// out as one long state, in which each component fills a vector.
-pub fn cross_side_by_side<n>(
+// Does what `advance` does for several states at once, and gives the same bits. They're laid out as
+// one long state, in which each component fills a vector or two.
+pub fn advance_side_by_side<n, lanes>(
   grid: Grid,
-  slices: [Size; lanes],
+  first_steps: [F64; lanes],
+  steps: Size,
   starts: [[F64; n]; lanes],
   rates: pure fn(F64, [F64; n]) -> [F64; n] uses nothing,
 ) -> [[F64; n]; lanes] {
-  var first_steps = [0.0; lanes], joined_start = [0.0; n * lanes]
+  var joined_start = [0.0; n * lanes]
   for lane in 0..lanes {
-    first_steps[lane] = grid.steps_before(slices[lane])
     for i in 0..n { joined_start[i * lanes + lane] = starts[lane][i] }
   }
 
   joined_end = if n <= max_joined_components {
-    run_joined<n>(grid, first_steps, joined_start, rates)
+    run_joined<n, lanes>(grid, first_steps, steps, joined_start, rates)
   } else {
-    run_lane_by_lane<n>(grid, first_steps, joined_start, rates)
+    run_lane_by_lane<n, lanes>(grid, first_steps, steps, joined_start, rates)
   }
 
   var ends = starts
@@ -59,14 +68,15 @@ pub fn cross_side_by_side<n>(
 
 // Steps the long state as if it were one model's. One slice's stages each wait for the last, so a
 // small model leaves the processor time for several at once.
-simd fn run_joined<n>(
+simd fn run_joined<n, lanes>(
   grid: Grid,
   first_steps: [F64; lanes],
+  steps: Size,
   start: [F64; n * lanes],
   rates: pure fn(F64, [F64; n]) -> [F64; n] uses nothing,
 ) -> [F64; n * lanes] {
   var joined = start
-  for step in 0..grid.steps_per_slice {
+  for step in 0..steps {
     joined = after_step(grid.step_size, joined, (part, stage) => {
       var joined_rates = [0.0; n * lanes]
       for lane in 0..lanes {
@@ -86,16 +96,17 @@ simd fn run_joined<n>(
 // Takes a whole step in each lane, in a loop that the compiler vectorizes. This mustn't be `simd`,
 // or be inlined in a function that is. There the compiler would vectorize the model's own loops in
 // place of this one, which is several times slower. Its `mul_add`s still get it AVX2.
-fn run_lane_by_lane<n>(
+fn run_lane_by_lane<n, lanes>(
   grid: Grid,
   first_steps: [F64; lanes],
+  steps: Size,
   start: [F64; n * lanes],
   rates: pure fn(F64, [F64; n]) -> [F64; n] uses nothing,
 ) -> [F64; n * lanes] {
   hint.no_inline()
 
   var joined = start
-  for step in 0..grid.steps_per_slice {
+  for step in 0..steps {
     for lane in 0..lanes {
       var state = [0.0; n]
       for i in 0..n { state[i] = joined[i * lanes + lane] }
