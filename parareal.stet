@@ -71,7 +71,8 @@ pub fn integrate<n>(
   coarse = plans.coarse_grid(plan)
   fine = plans.fine_grid(plan)
 
-  var estimate = Estimate.forecast(plan.slices, start, (slice, state) => {
+  var estimate = Estimate.new(plan.slices, start)
+  estimate.sweep(plan.slices, [], (slice, state) => {
     runge_kutta.cross_slice(coarse, slice, state, rates)
   })
 
@@ -83,7 +84,7 @@ pub fn integrate<n>(
       return :stopped_early(history_of(plan, estimate, change))
     }
 
-    var ends = copy estimate.open_starts()
+    var ends = copy estimate.starts(estimate.rounds, plan.slices)
     stretch = rerun.Stretch {
       grid: fine,
       first_slice: estimate.rounds,
@@ -92,20 +93,22 @@ pub fn integrate<n>(
     }
 
     rerun.advance_slices(stretch, edit ends, options.may_group_slices, rates)
-    next = estimate.corrected(ends, (slice, state) => {
+    estimate.settle(ends[0])
+    estimate.sweep(plan.slices, ends[1..], (slice, state) => {
       runge_kutta.cross_slice(coarse, slice, state, rates)
     })
 
-    change = next.change_from(estimate)
-    estimate = next
+    change = estimate.change()
   }
 
   :converged(history_of(plan, estimate, change))
 }
 
-fn history_of<n>(plan: Plan, estimate: Estimate<n>, last_change: F64) -> History<n> {
-  times = List.filled_by(estimate.states.size, boundary => plan.boundary_time(boundary))
-  History { times, states: estimate.states, rounds: estimate.rounds, last_change }
+fn history_of<n>(plan: Plan, take estimate: Estimate<n>, last_change: F64) -> History<n> {
+  rounds = estimate.rounds
+  states = estimate.into_states()
+  times = List.filled_by(states.size, boundary => plan.boundary_time(boundary))
+  History { times, states, rounds, last_change }
 }
 
 // Runs the accurate integrator alone, on one core, and returns the state at each boundary.
