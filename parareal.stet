@@ -2,9 +2,9 @@
 
 pub module
 
+import ./engine/bands as banding { Bands, schedule_for }
 import ./engine/estimate as estimates { Estimate, is_finite }
 import ./engine/plan as plans
-import ./engine/rerun
 import ./engine/runge_kutta
 import ./models/star
 
@@ -68,40 +68,23 @@ pub fn integrate<n>(
       and every state in history.states { state.all(x => x.is_finite()) }
   }
 
-  coarse = plans.coarse_grid(plan)
-  fine = plans.fine_grid(plan)
-
+  round_limit = min(plan.slices, options.max_rounds else plan.slices)
   var estimate = Estimate.new(plan.slices, start)
-  estimate.sweep(plan.slices, [], (slice, state) => {
-    runge_kutta.cross_slice(coarse, slice, state, rates)
-  })
+  var bands = Bands<n>.new(plan, schedule_for<n>(plan, options.may_group_slices))
+  bands.sweep(edit estimate, is_last: round_limit == 0, rates)
 
   var change = F64.infinity()
-  while estimate.rounds < plan.slices and not (change < options.tolerance) {
-    decreases plan.slices - estimate.rounds
+  while estimate.rounds < round_limit and not (change < options.tolerance) {
+    decreases round_limit - estimate.rounds
 
-    if estimate.rounds == options.max_rounds {
-      return :stopped_early(history_of(plan, estimate, change))
-    }
-
-    var ends = copy estimate.starts(estimate.rounds, plan.slices)
-    stretch = rerun.Stretch {
-      grid: fine,
-      first_slice: estimate.rounds,
-      steps_done: 0,
-      steps: fine.steps_per_slice,
-    }
-
-    rerun.advance_slices(stretch, edit ends, options.may_group_slices, rates)
-    estimate.settle(ends[0])
-    estimate.sweep(plan.slices, ends[1..], (slice, state) => {
-      runge_kutta.cross_slice(coarse, slice, state, rates)
-    })
-
+    estimate.settle(bands.rerun(rates))
+    bands.sweep(edit estimate, is_last: estimate.rounds == round_limit, rates)
     change = estimate.change()
   }
 
-  :converged(history_of(plan, estimate, change))
+  has_converged = change < options.tolerance or estimate.rounds == plan.slices
+  history = history_of(plan, estimate, change)
+  if has_converged { :converged(history) } else { :stopped_early(history) }
 }
 
 fn history_of<n>(plan: Plan, take estimate: Estimate<n>, last_change: F64) -> History<n> {

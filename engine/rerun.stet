@@ -4,15 +4,26 @@ import parallel
 import ./plan { Grid }
 import ./runge_kutta
 
-// A group of slices fills one vector of AVX-512, or two. One vector's steps each wait for the last,
-// so two take hardly longer, as long as the model is small enough to keep both in the registers.
-const one_vector = 8
-const two_vectors = 16
-const max_components_in_two_vectors = 4
+// How many slices a core runs side by side.
+type Lanes = one | eight | sixteen
 
-// With more components than this, the compiler doesn't vectorize the lanes, and they only cost
-// time.
-const max_grouped_components = 32
+// Eight lanes fill a vector of AVX-512. Its steps each wait for the last, so two vectors take
+// hardly longer, as long as both fit in the registers. Past 32 components the compiler doesn't
+// vectorize the lanes, and they only cost time.
+inline fn lanes_for<n>(slices: Size, may_group: Bool) -> Lanes {
+  if not may_group or n > 32 or slices < 8 { return :one }
+  if n <= 4 and slices >= 16 { :sixteen } else { :eight }
+}
+
+// Roughly how many steps a core takes in these slices, in the time of one step in a lone slice. A
+// larger model gains less, since by itself it already keeps more of the processor busy.
+pub fn speedup<n>(slices: Size, may_group: Bool) -> Size {
+  match lanes_for<n>(slices, may_group) {
+    :one => 1
+    :eight => if n <= 8 { 4 } else { 2 }
+    :sixteen => 9
+  }
+}
 
 // The same steps in each of some neighboring slices: `steps` of them, after the `steps_done` that
 // each has taken already.
@@ -31,12 +42,10 @@ pub fn advance_slices<n>(
   may_group: Bool,
   rates: pure fn(F64, [F64; n]) -> [F64; n] uses nothing,
 ) {
-  if n <= max_components_in_two_vectors and may_group and states.size >= two_vectors {
-    advance_in_groups<n, two_vectors>(stretch, edit states, rates)
-  } else if n <= max_grouped_components and may_group and states.size >= one_vector {
-    advance_in_groups<n, one_vector>(stretch, edit states, rates)
-  } else {
-    states.parallel_each((offset, edit state) => {
+  match lanes_for<n>(states.size, may_group) {
+    :sixteen => advance_in_groups<n, 16>(stretch, edit states, rates)
+    :eight => advance_in_groups<n, 8>(stretch, edit states, rates)
+    :one => states.parallel_each((offset, edit state) => {
       first_step = stretch.step_number(offset, 0)
       state = runge_kutta.advance(stretch.grid, first_step, stretch.steps, state, rates)
     })

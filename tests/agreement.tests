@@ -81,3 +81,8 @@ test "a run of every round gives the plain outcome" {
   plan = Plan.new(0.5, 9.0, each(1..=9), 3, 1)
   expect_plain_ring<2>(plan, each(0.5, 1.5, 9.0), Options { tolerance: 0.0 })
 }
+
+test "a plan whose sweeps overlap its reruns gives the plain outcome" {
+  plan = Plan.new(0.5, 30.0, 67, each(2, 53), 240)
+  expect_plain_ring<2>(plan, 0.5, Options { max_rounds: each(0, 1, 2) })
+}
