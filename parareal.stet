@@ -19,7 +19,7 @@ pub data Options {
   tolerance: F64 where it >= 0.0 = 1e-9,
   // With none, the only limit is the plan's number of slices.
   max_rounds: Size? = none,
-  // Lets each core run 8 or 16 slices side by side, if the model has up to 32 components. This
+  // Lets each core run 8 or 16 slices side by side, if the model has up to 24 components. This
   // never changes the answer. Turn it off for a model that can't use vector instructions, such as
   // one that calls `pow`, if there are fewer than 32 slices for each core.
   may_group_slices: Bool = true,

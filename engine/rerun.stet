@@ -1,5 +1,6 @@
 // The concurrent half of parareal: advances many slices at once, each from a state of its own.
 
+import hint
 import parallel
 import ./plan { Grid }
 import ./runge_kutta
@@ -8,10 +9,9 @@ import ./runge_kutta
 type Lanes = one | eight | sixteen
 
 // Eight lanes fill a vector of AVX-512. Its steps each wait for the last, so two vectors take
-// hardly longer, as long as both fit in the registers. Past 32 components the compiler doesn't
-// vectorize the lanes, and they only cost time.
+// hardly longer, as long as both fit in the registers.
 inline fn lanes_for<n>(slices: Size, may_group: Bool) -> Lanes {
-  if not may_group or n > 32 or slices < 8 { return :one }
+  if not may_group or n > runge_kutta.max_side_by_side_components or slices < 8 { return :one }
   if n <= 4 and slices >= 16 { :sixteen } else { :eight }
 }
 
@@ -77,6 +77,8 @@ fn advance_group<n, lanes>(
   rates: pure fn(F64, [F64; n]) -> [F64; n] uses nothing,
 ) {
   require states.size >= lanes
+
+  hint.no_inline()
 
   piece = if states.size > lanes { stretch.steps / lanes } else { 0 }
   if piece > 0 {

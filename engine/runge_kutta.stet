@@ -7,6 +7,10 @@ import ./plan { Grid }
 // With more components than this, a joined state spills out of the registers.
 const max_joined_components = 8
 
+// Past this many components, the compiler often can't vectorize across slices. A model's own loops
+// are then long enough to be worth vectorizing instead.
+pub const max_side_by_side_components = 24
+
 // Returns the state at the end of a slice, given the state at its start.
 pub fn cross_slice<n>(
   grid: Grid,
@@ -28,6 +32,27 @@ pub fn advance<n>(
 ) -> [F64; n] {
   hint.no_inline()
 
+  if n > max_side_by_side_components { return run_large(grid, first_step, steps, start, rates) }
+  run(grid, first_step, steps, start, rates)
+}
+
+simd fn run_large<n>(
+  grid: Grid,
+  first_step: F64,
+  steps: Size,
+  start: [F64; n],
+  rates: pure fn(F64, [F64; n]) -> [F64; n] uses nothing,
+) -> [F64; n] {
+  run(grid, first_step, steps, start, rates)
+}
+
+inline fn run<n>(
+  grid: Grid,
+  first_step: F64,
+  steps: Size,
+  start: [F64; n],
+  rates: pure fn(F64, [F64; n]) -> [F64; n] uses nothing,
+) -> [F64; n] {
   var state = start
   for step in 0..steps {
     state = after_step(grid.step_size, state, (part, stage) => {

@@ -6,8 +6,12 @@ mkdir -p tmp
 stet build tools/histories.stet -o tmp/histories
 
 STET_CORES=1 tmp/histories > tmp/histories.1.txt
-test "$(grep -c ' rounds, change ' tmp/histories.1.txt)" = 5
+test "$(grep -c ' rounds, change ' tmp/histories.1.txt)" = 8
 grep -q '^matches serial: true$' tmp/histories.1.txt
+
+# This is what the package printed before it was tuned.
+test "$(cksum < tmp/histories.1.txt)" = "2190156634 195891"
+
 for threads in 2 3 4 7 16; do
   STET_CORES=$threads tmp/histories > tmp/histories.$threads.txt
   cmp tmp/histories.1.txt tmp/histories.$threads.txt

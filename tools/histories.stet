@@ -22,6 +22,21 @@ fn main() {
   short = Plan.new(-3.0, 100.0, 37, 2000, 10)
   print("every round", parareal.integrate(short, [1.0, 0.0], pendulum, every_round))
 
+  // Each of these sizes has its own code, and each sweep overlaps a rerun.
+  overlapped = Plan.new(-3.0, 100.0, 83, 2000, 200)
+  print(
+    "6 components",
+    parareal.integrate(overlapped, [0.5; 6], (time, state) => ring(time, state)),
+  )
+  print(
+    "20 components",
+    parareal.integrate(overlapped, [0.5; 20], (time, state) => ring(time, state)),
+  )
+  print(
+    "25 components",
+    parareal.integrate(overlapped, [0.5; 25], (time, state) => ring(time, state)),
+  )
+
   // Tests don't use the processor's real vector instructions, so this is checked here.
   odd = Plan.new(0.0, 3000.0, 259, 500, 50)
   all_rounds = parareal.integrate(odd, start, (_, state) => star.rates(state), every_round)
@@ -31,6 +46,15 @@ fn main() {
 
 fn pendulum(time: F64, state: [F64; 2]) -> [F64; 2] {
   [state[1], 0.5 * time.cos() - state[0].sin() - 0.1 * state[1]]
+}
+
+fn ring<n>(time: F64, state: [F64; n]) -> [F64; n] {
+  var rates = [0.0; n]
+  for i in 0..n {
+    rates[i] = 0.1 * (time + F64(i)) - state[i] * state[i] * state[i] - state[(i + 1) % n]
+  }
+
+  rates
 }
 
 fn print<n>(name: Str, outcome: Outcome<n>) {
