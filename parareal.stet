@@ -49,18 +49,18 @@ pub fn integrate<n>(
   rates: pure fn(F64, [F64; n]) -> [F64; n] uses nothing,
   options: Options = Options {},
 ) -> Outcome<n> fails NotFinite {
-  tested claim if succeeds and result is :converged(history) {
+  claim if succeeds and result is :converged(history) {
     (history.last_change < options.tolerance or history.rounds == plan.slices)
       and history.states.size == plan.slices + 1
   }
 
-  tested claim if succeeds and result is :stopped_early(history) {
+  claim if succeeds and result is :stopped_early(history) {
     history.rounds == options.max_rounds
       and history.rounds < plan.slices
       and not (history.last_change < options.tolerance)
   }
 
-  tested claim if succeeds and result is :converged(history) | :stopped_early(history) {
+  claim if succeeds and result is :converged(history) | :stopped_early(history) {
     history.rounds <= min(plan.slices, options.max_rounds else plan.slices)
       and history.times.size == history.states.size
       and history.states.size > history.rounds

@@ -85,10 +85,8 @@ pub fn Bands.sweep<n>(
   is_last: Bool,
   rates: pure fn(F64, [F64; n]) -> [F64; n] uses nothing,
 ) {
-  tested claim estimate.slices == old estimate.slices and estimate.rounds == old estimate.rounds
-  tested claim every k in 0..=estimate.rounds {
-    identical(estimate.states[k], (old estimate.states)[k])
-  }
+  claim estimate.slices == old estimate.slices and estimate.rounds == old estimate.rounds
+  claim every k in 0..=estimate.rounds { identical(estimate.states[k], (old estimate.states)[k]) }
 
   (coarse, lead) = (@coarse, @schedule.lead)
   for place in 0..band_count {

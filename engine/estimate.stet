@@ -38,8 +38,8 @@ const max_reserved_boundaries = 1 << 16
 
 // An estimate that has only its start. Sweeping it with no accurate ends makes the forecast.
 pub fn Estimate.new<n>(slices: Size, start: [F64; n]) -> Estimate<n> fails NotFinite {
-  tested claim fails == not is_finite(start)
-  tested claim if succeeds {
+  claim fails == not is_finite(start)
+  claim if succeeds {
     result.slices == slices and result.rounds == 0 and identical(result.states[0], start)
   }
 
@@ -73,12 +73,12 @@ pub fn Estimate.starts<n>(self, first: Size, end: Size) -> [[F64; n]] {
 pub fn Estimate.settle<n>(edit self, accurate_end: [F64; n]) fails NotFinite {
   require @rounds < @slices
 
-  tested claim fails == not is_finite(accurate_end)
-  tested claim @slices == old @slices
+  claim fails == not is_finite(accurate_end)
+  claim @slices == old @slices
 
   // What was settled stays as it was, and one more slice ends where the accurate integrator did.
-  tested claim every k in 0..=old @rounds { identical(@states[k], (old @states)[k]) }
-  tested claim if succeeds {
+  claim every k in 0..=old @rounds { identical(@states[k], (old @states)[k]) }
+  claim if succeeds {
     @rounds == (old @rounds) + 1 and identical(@states[@rounds], accurate_end)
   }
 
@@ -102,8 +102,8 @@ pub fn Estimate.sweep<n>(
 ) {
   require @next_slice <= end <= @slices
 
-  tested claim @slices == old @slices and @rounds == old @rounds and @next_slice == end
-  tested claim every k in 0..=@rounds { identical(@states[k], (old @states)[k]) }
+  claim @slices == old @slices and @rounds == old @rounds and @next_slice == end
+  claim every k in 0..=@rounds { identical(@states[k], (old @states)[k]) }
 
   for slice in @next_slice..end {
     if slice >= @states.size { break }
@@ -155,7 +155,7 @@ fn shifted<n>(accurate_end: [F64; n], old_forecast: [F64; n], forecast: [F64; n]
 // The round's largest change in any component at any boundary, as a fraction of that component's
 // largest size. It's infinite if the estimate stopped short, before the round or after it.
 pub fn Estimate.change<n>(self) -> F64 {
-  tested claim if @states.size <= @slices { result == F64.infinity() }
+  claim if @states.size <= @slices { result == F64.infinity() }
 
   if @states.size <= @slices or not @was_whole { return F64.infinity() }
 
@@ -174,7 +174,7 @@ pub fn Estimate.change<n>(self) -> F64 {
 
 // Gives up the states without copying them, and frees the rest.
 pub fn Estimate.into_states<n>(take self) -> List<[F64; n]> {
-  tested claim identical(result, old @states)
+  claim identical(result, old @states)
 
   take @states
 }
