@@ -10,7 +10,7 @@ test "$(grep -c ' rounds, change ' tmp/histories.1.txt)" = 8
 grep -q '^matches serial: true$' tmp/histories.1.txt
 
 # This is what the package printed before it was tuned.
-test "$(cksum < tmp/histories.1.txt)" = "2190156634 195891"
+test "$(cksum < tmp/histories.1.txt)" = "3712867965 195903"
 
 for threads in 2 3 4 7 16; do
   STET_CORES=$threads tmp/histories > tmp/histories.$threads.txt

@@ -22,20 +22,9 @@ fn main() {
   short = Plan.new(-3.0, 100.0, 37, 2000, 10)
   print("every round", parareal.integrate(short, [1.0, 0.0], pendulum, every_round))
 
-  // Each of these sizes has its own code, and each sweep overlaps a rerun.
-  overlapped = Plan.new(-3.0, 100.0, 83, 2000, 200)
-  print(
-    "6 components",
-    parareal.integrate(overlapped, [0.5; 6], (time, state) => ring(time, state)),
-  )
-  print(
-    "20 components",
-    parareal.integrate(overlapped, [0.5; 20], (time, state) => ring(time, state)),
-  )
-  print(
-    "25 components",
-    parareal.integrate(overlapped, [0.5; 25], (time, state) => ring(time, state)),
-  )
+  print_ring<6>()
+  print_ring<20>()
+  print_ring<25>()
 
   // Tests don't use the processor's real vector instructions, so this is checked here.
   odd = Plan.new(0.0, 3000.0, 259, 500, 50)
@@ -46,6 +35,14 @@ fn main() {
 
 fn pendulum(time: F64, state: [F64; 2]) -> [F64; 2] {
   [state[1], 0.5 * time.cos() - state[0].sin() - 0.1 * state[1]]
+}
+
+// Models of different sizes have different code. This plan's sweeps overlap its reruns.
+fn print_ring<n>() {
+  plan = Plan.new(-3.0, 100.0, 83, 2000, 200)
+  options = Options { tolerance: 0.0, max_rounds: 4 }
+  outcome = parareal.integrate(plan, [0.5; n], (time, state) => ring(time, state), options)
+  print("{n} components", outcome)
 }
 
 fn ring<n>(time: F64, state: [F64; n]) -> [F64; n] {
