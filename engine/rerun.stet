@@ -1,6 +1,5 @@
 // The concurrent half of parareal: advances many slices at once, each from a state of its own.
 
-import hint
 import parallel
 import ./plan { Grid }
 import ./runge_kutta
@@ -77,8 +76,6 @@ fn advance_group<n, lanes>(
   rates: pure fn(F64, [F64; n]) -> [F64; n] uses nothing,
 ) {
   require states.size >= lanes
-
-  hint.no_inline()
 
   piece = if states.size > lanes { stretch.steps / lanes } else { 0 }
   if piece > 0 {

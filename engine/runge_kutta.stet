@@ -1,7 +1,6 @@
 // The classical fourth-order Runge-Kutta method. With a plan's short steps it's the accurate
 // integrator, and with its long ones the cheap integrator.
 
-import hint
 import ./plan { Grid }
 
 // With more components than this, a joined state spills out of the registers.
@@ -30,8 +29,6 @@ pub fn advance<n>(
   start: [F64; n],
   rates: pure fn(F64, [F64; n]) -> [F64; n] uses nothing,
 ) -> [F64; n] {
-  hint.no_inline()
-
   if n > max_side_by_side_components { return run_large(grid, first_step, steps, start, rates) }
   run(grid, first_step, steps, start, rates)
 }
@@ -119,8 +116,8 @@ simd fn run_joined<n, lanes>(
 }
 
 // Takes a whole step in each lane, in a loop that the compiler vectorizes. This mustn't be `simd`,
-// or be inlined in a function that is. There the compiler would vectorize the model's own loops in
-// place of this one, which is several times slower. Its `mul_add`s still get it AVX2.
+// since the compiler would then vectorize the model's own loops in place of this one, which is
+// several times slower. Its `mul_add`s still get it AVX2.
 fn run_lane_by_lane<n, lanes>(
   grid: Grid,
   first_steps: [F64; lanes],
@@ -128,9 +125,8 @@ fn run_lane_by_lane<n, lanes>(
   start: [F64; n * lanes],
   rates: pure fn(F64, [F64; n]) -> [F64; n] uses nothing,
 ) -> [F64; n * lanes] {
-  hint.no_inline()
-
-  var joined = start
+  // An array would be split among far more registers than there are, and copied at every step.
+  var joined = copy start[..]
   for step in 0..steps {
     for lane in 0..lanes {
       var state = [0.0; n]
@@ -143,7 +139,9 @@ fn run_lane_by_lane<n, lanes>(
     }
   }
 
-  joined
+  var end = start
+  end.copy_from(joined)
+  end
 }
 
 // The state one step later. `rates_at` is given the part of the step that has passed, in place of a
