@@ -56,21 +56,34 @@ Your model is also asked about states that are only guesses, so have it return N
 ## Speed
     stet build demo/main.stet -o tmp/demo && tmp/demo
 
-The demo takes 50 million fine steps through about 5,000 cycles, and draws the star's light curve. On four cores with AVX-512, it converges in 5 rounds and 0.45 s, against 1.2 s for the serial run. `STET_CORES` sets the number of threads.
+The demo takes 50 million fine steps through about 5,000 cycles, and draws the star's light curve. On four cores with AVX-512, it converges in 5 rounds and 0.27 s, against 1.8 s for the serial run. `STET_CORES` sets the number of threads.
+
+    stet build bench/main.stet -o tmp/bench && tmp/bench long
+
+The benchmark has three histories, each with 10,000 fine steps a cycle. These are median times on the same four cores, which were shared with other work.
+
+| Name | History | Rounds | Time | Peak memory |
+|-|-|-|-|-|
+| `long` | The star, for 20,000 cycles in 4,000 slices | 6 | 1.24 s | 1.5 MB |
+| `few` | The star, for 5,000 cycles in 100 slices | 5 | 0.27 s | 1.2 MB |
+| `chain` | Ten shells (20 components), for 5,000 cycles in 1,000 slices | 3 | 1.09 s | 2.0 MB |
+
+Each core runs several slices at once in vector lanes, and the other cores keep rerunning slices while one of them sweeps.
 
 - **Watch the number of rounds.** Each one redoes nearly all of the fine steps. If there are many, add coarse steps: the forecast must keep the pulsation's phase through the whole history.
-- **Use 256 slices or more.** For a model with up to 8 components, each core then runs 8 slices at once in vector lanes. That's up to 7 times as fast if the model is plain arithmetic, in `inline` functions. Without it, you need more cores than rounds to beat the serial run.
-- **If your model calls `pow`, `sin` or the like,** lanes gain nothing. Set `may_group_slices: false` if you have fewer than 8 slices for each core.
+- **Use at least 16 slices for each core, and at least 64 in all.** A core runs 16 at once for a model with up to 4 components, and 8 for one with up to 24. That makes the star's steps 9 times as fast, and the chain's twice as fast. Without lanes, you need more cores than rounds to beat the serial run.
+- **Write the model in plain arithmetic,** over arrays and loops of fixed size. Lanes gain little or nothing if it calls `pow`, indexes a List, or loops over every pair of many components. For such a model, set `may_group_slices: false`, above all if you have fewer than 32 slices for each core.
 
 ## What's proved, and what's tested
-Proved, for calls that return, with the state sizes (1, 2, 3 and 16) and the models that this project checks:
+Proved, for calls that return, with the state sizes and the models that this project's own programs use:
 - A run is `:converged` only if its reported change is below the tolerance or it reports every round, and it then has every boundary. It's `:stopped_early` only if it reached `max_rounds` with neither. It never reports more rounds than were allowed. Measuring the change is only tested.
 - A history from `integrate` begins with your start, and holds no state with a NaN or an infinity.
-- A correcting sweep counts one round, leaves the settled states as they were, and settles one more at exactly the accurate end that it was given. That this end is the serial run's is only tested.
+- Beginning a round counts it, and settles one more state at exactly the accurate end that it was given. Neither that nor the sweep changes a settled state. That this end is the serial run's, and that the sweep corrects the later states, are only tested.
 
 Only tested:
 - After k rounds, the first k slices match the serial run bit for bit, so running every round reproduces it.
-- Results have the same bits on 1, 2, 3, 4, 7 and 16 threads (test/threads.sh), and in or out of vector lanes.
+- Outcomes have the same bits as a plain parareal's, which takes one slice and one round at a time (tests/plain.tests).
+- Results have the same bits on 1, 2, 3, 4, 7 and 16 threads (test/threads.sh), in or out of vector lanes, and however far sweeps overlap reruns.
 - The integrator agrees with the textbook's and with exact solutions. The star has its predicted period and amplitude.
 - A forecast that blows up still leads to the serial answer.
 - The demo's 50 million steps converge in at most 6 rounds to the serial history (test/demo.sh). Its memory was measured by hand, at under 2 MB.

@@ -78,7 +78,7 @@ pub fn Bands.rerun<n>(
 }
 
 // Sweeps the estimate to its end. Unless this is known to be the last sweep, it also begins the
-// next round, at a cost only to cores that would have been idle.
+// next round, on the cores that would have been idle.
 pub fn Bands.sweep<n>(
   edit self,
   edit estimate: Estimate<n>,
