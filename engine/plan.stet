@@ -45,6 +45,19 @@ pub fn Plan.new(
   fine_steps_per_slice: Int,
   coarse_steps_per_slice: Int,
 ) -> Plan fails PlanError {
+  // A plan is refused only for the reasons that its errors give.
+  claim succeeds
+    == ((end_time - start_time).is_finite()
+      and min(slices, min(fine_steps_per_slice, coarse_steps_per_slice)) >= 1
+      and slices * max(fine_steps_per_slice, coarse_steps_per_slice) <= 1 << 52)
+
+  claim if succeeds {
+    identical((result.start_time, result.end_time), (start_time, end_time))
+      and result.slices == slices
+      and result.fine_steps_per_slice == fine_steps_per_slice
+      and result.coarse_steps_per_slice == coarse_steps_per_slice
+  }
+
   if not (end_time - start_time).is_finite() { fail :time_not_finite }
   if slices < 1 or fine_steps_per_slice < 1 or coarse_steps_per_slice < 1 { fail :count_below_one }
   if max(fine_steps_per_slice, coarse_steps_per_slice) > max_steps / slices { fail :too_many_steps }
@@ -66,13 +79,21 @@ pub fn coarse_grid(plan: Plan) -> Grid { grid_of(plan, plan.coarse_steps_per_sli
 fn grid_of(plan: Plan, steps_per_slice: Count) -> Grid {
   span = plan.end_time - plan.start_time
   steps = F64(plan.slices) * F64(steps_per_slice)
-  var grid = Grid { start_time: plan.start_time, step_size: span / steps, steps_per_slice }
 
   // Rounding can put the last step just past the end, where a model may have no answer. The step
-  // was only rounded twice, so this takes a pass or two.
-  while (grid.time_after(steps) - plan.end_time) * span.sign() > 0.0 {
-    grid.step_size = grid.step_size.nextafter(0.0)
-  }
+  // was only rounded twice, so this takes a pass or two. Taking 1 from a positive float's bits
+  // gives the next smaller float.
+  var length_bits = (span / steps).abs().bits()
+  loop {
+    decreases length_bits
 
-  grid
+    step_size = F64.from_bits(length_bits).copysign(span)
+    grid = Grid { start_time: plan.start_time, step_size, steps_per_slice }
+    if length_bits == 0 or not plan.is_past_end(grid.time_after(steps)) { return grid }
+    length_bits -= 1
+  }
+}
+
+fn Plan.is_past_end(self, time: F64) -> Bool {
+  if @start_time <= @end_time { time > @end_time } else { time < @end_time }
 }
