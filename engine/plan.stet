@@ -2,15 +2,23 @@
 // machine.
 
 // A step is located by a float that counts half steps too, and past this that would round.
-const max_steps = 1 << 52
+pub const max_steps = 1 << 52
 
 pub type Count = Int where 1 <= it <= max_steps
 
+// A grid's steps are numbered from 0, through all of its slices.
+pub type StepNumber = Int where 0 <= it <= max_steps
+
 // The equal steps that one integrator takes through the whole history.
-pub data Grid { start_time: F64, step_size: F64, steps_per_slice: Count }
+pub data Grid { start_time: F64, step_size: F64, slices: Count, steps_per_slice: Count }
+  where slices * steps_per_slice <= max_steps
 
 // How many steps come before a slice.
-pub fn Grid.steps_before(self, slice: Size) -> F64 { F64(slice) * F64(@steps_per_slice) }
+pub fn Grid.steps_before(self, slice: Size) -> StepNumber {
+  require slice <= @slices
+
+  slice * @steps_per_slice
+}
 
 // The time after a number of steps. It isn't a running total, so it's the same wherever a run
 // began.
@@ -34,7 +42,7 @@ pub type Plan {
   pub readonly slices: Count,
   pub readonly fine_steps_per_slice: Count,
   pub readonly coarse_steps_per_slice: Count,
-}
+} where slices * fine_steps_per_slice <= max_steps, slices * coarse_steps_per_slice <= max_steps
 
 // Plans a history in slices of equal length. The accurate integrator crosses each one in
 // `fine_steps_per_slice` steps, and the cheap one in `coarse_steps_per_slice`.
@@ -70,15 +78,28 @@ pub fn Plan.boundary_time(self, boundary: Int) -> F64 {
   require 0 <= boundary <= @slices
 
   grid = fine_grid(self)
-  if boundary == @slices { @end_time } else { grid.time_after(grid.steps_before(boundary)) }
+  if boundary == @slices { @end_time } else { grid.time_after(F64(grid.steps_before(boundary))) }
 }
 
-pub fn fine_grid(plan: Plan) -> Grid { grid_of(plan, plan.fine_steps_per_slice) }
-pub fn coarse_grid(plan: Plan) -> Grid { grid_of(plan, plan.coarse_steps_per_slice) }
+pub fn fine_grid(plan: Plan) -> Grid {
+  claim result.slices == plan.slices and result.steps_per_slice == plan.fine_steps_per_slice
+
+  grid_of(plan, plan.fine_steps_per_slice)
+}
+
+pub fn coarse_grid(plan: Plan) -> Grid {
+  claim result.slices == plan.slices and result.steps_per_slice == plan.coarse_steps_per_slice
+
+  grid_of(plan, plan.coarse_steps_per_slice)
+}
 
 fn grid_of(plan: Plan, steps_per_slice: Count) -> Grid {
+  require plan.slices * steps_per_slice <= max_steps
+
+  claim result.slices == plan.slices and result.steps_per_slice == steps_per_slice
+
   span = plan.end_time - plan.start_time
-  steps = F64(plan.slices) * F64(steps_per_slice)
+  steps = F64(plan.slices * steps_per_slice)
 
   // Rounding can put the last step just past the end, where a model may have no answer. The step
   // was only rounded twice, so this takes a pass or two. Taking 1 from a positive float's bits
@@ -88,7 +109,7 @@ fn grid_of(plan: Plan, steps_per_slice: Count) -> Grid {
     decreases length_bits
 
     step_size = F64.from_bits(length_bits).copysign(span)
-    grid = Grid { start_time: plan.start_time, step_size, steps_per_slice }
+    grid = Grid { start_time: plan.start_time, step_size, slices: plan.slices, steps_per_slice }
     if length_bits == 0 or not plan.is_past_end(grid.time_after(steps)) { return grid }
     length_bits -= 1
   }

@@ -9,8 +9,10 @@ test "slices are equally long, forward or backward in time" {
 
 test "both integrators' steps fill a slice" {
   plan = Plan.new(1.0, 3.0, 4, 8, 2)
-  expect fine_grid(plan) == Grid { start_time: 1.0, step_size: 0.0625, steps_per_slice: 8 }
-  expect coarse_grid(plan) == Grid { start_time: 1.0, step_size: 0.25, steps_per_slice: 2 }
+  expect fine_grid(plan)
+    == Grid { start_time: 1.0, step_size: 0.0625, slices: 4, steps_per_slice: 8 }
+  expect coarse_grid(plan)
+    == Grid { start_time: 1.0, step_size: 0.25, slices: 4, steps_per_slice: 2 }
 }
 
 test "boundaries rise from exactly the start to exactly the end" (
@@ -51,7 +53,7 @@ test "rounding never carries the last step past the end" {
   (start_time, end_time) = each((0.0, 0.1), (0.3, 7.0), (-1e9, 0.7), (0.7, -3.1), (0.0, 1e-322))
   plan = Plan.new(start_time, end_time, each(1..=7), each(1..=13), 3)
   for grid in [fine_grid(plan), coarse_grid(plan)] {
-    last_time = grid.time_after(grid.steps_before(plan.slices))
+    last_time = grid.time_after(F64(grid.steps_before(plan.slices)))
     expect min(start_time, end_time) <= last_time <= max(start_time, end_time)
     expect (last_time - end_time).abs() <= 1e-15 * (end_time - start_time).abs() + 1e-321
   }

@@ -1,7 +1,7 @@
 // The concurrent half of parareal: advances many slices at once, each from a state of its own.
 
 import parallel
-import ./plan { Grid }
+import ./plan { Grid, StepNumber }
 import ./runge_kutta
 
 // How many slices a core runs side by side.
@@ -29,8 +29,8 @@ pub fn speedup<n>(slices: Size, may_group: Bool) -> Size {
 pub data Stretch { grid: Grid, first_slice: Size, steps_done: Size, steps: Size }
 
 // The grid's number for a step of the stretch, in its slice at `offset`.
-fn Stretch.step_number(self, offset: Size, step: Size) -> F64 {
-  @grid.steps_before(@first_slice + offset) + F64(@steps_done + step)
+fn Stretch.step_number(self, offset: Size, step: Size) -> StepNumber {
+  @grid.steps_before(@first_slice + offset) + @steps_done + step
 }
 
 // Carries each slice's state through the stretch. Where it ends depends on that state alone, so it
@@ -103,7 +103,7 @@ fn take_turns<n, lanes>(
 ) {
   require states.size >= lanes
 
-  var first_steps = [0.0; lanes], starts = [[0.0; n]; lanes]
+  var first_steps: [StepNumber; lanes] = [0; lanes], starts = [[0.0; n]; lanes]
   for lane in 0..lanes {
     (pieces_done, offset) = ((first_turn + lane) / states.size, (first_turn + lane) % states.size)
     first_steps[lane] = first_piece.step_number(offset, pieces_done * first_piece.steps)

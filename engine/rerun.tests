@@ -1,4 +1,4 @@
-const grid = Grid { start_time: 0.3, step_size: 0.01, steps_per_slice: 35 }
+const grid = Grid { start_time: 0.3, step_size: 0.01, slices: 40, steps_per_slice: 35 }
 
 // Every component depends on the time and on its neighbor, so a mix-up of lanes shows.
 fn ring<n>(time: F64, state: [F64; n]) -> [F64; n] {
@@ -55,7 +55,7 @@ test "a slice that blows up doesn't spoil the others in its group" {
 
 test "no lane runs past the last slice" {
   var states = List.filled(each(9, 17), [0.0])
-  last_time = grid.time_after(grid.steps_before(states.size))
+  last_time = grid.time_after(F64(grid.steps_before(states.size)))
   advance_slices(whole_slices(0), edit states, true, (time, _) => {
     if time > last_time { panic("past the end") }
     [1.0]

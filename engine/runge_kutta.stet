@@ -1,7 +1,7 @@
 // The classical fourth-order Runge-Kutta method. With a plan's short steps it's the accurate
 // integrator, and with its long ones the cheap integrator.
 
-import ./plan { Grid }
+import ./plan { Grid, StepNumber }
 
 // With more components than this, a joined state spills out of the registers.
 const max_joined_components = 8
@@ -17,6 +17,8 @@ pub fn cross_slice<n>(
   start: [F64; n],
   rates: pure fn(F64, [F64; n]) -> [F64; n] uses nothing,
 ) -> [F64; n] {
+  require slice < grid.slices
+
   advance(grid, grid.steps_before(slice), grid.steps_per_slice, start, rates)
 }
 
@@ -24,7 +26,7 @@ pub fn cross_slice<n>(
 // Taking them in several calls gives the same bits as taking them in one.
 pub fn advance<n>(
   grid: Grid,
-  first_step: F64,
+  first_step: StepNumber,
   steps: Size,
   start: [F64; n],
   rates: pure fn(F64, [F64; n]) -> [F64; n] uses nothing,
@@ -35,7 +37,7 @@ pub fn advance<n>(
 
 simd fn run_large<n>(
   grid: Grid,
-  first_step: F64,
+  first_step: StepNumber,
   steps: Size,
   start: [F64; n],
   rates: pure fn(F64, [F64; n]) -> [F64; n] uses nothing,
@@ -45,7 +47,7 @@ simd fn run_large<n>(
 
 inline fn run<n>(
   grid: Grid,
-  first_step: F64,
+  first_step: StepNumber,
   steps: Size,
   start: [F64; n],
   rates: pure fn(F64, [F64; n]) -> [F64; n] uses nothing,
@@ -53,7 +55,7 @@ inline fn run<n>(
   var state = start
   for step in 0..steps {
     state = after_step(grid.step_size, state, (part, stage) => {
-      rates(grid.time_after(first_step + F64(step) + part), stage)
+      rates(grid.time_after(F64(first_step) + F64(step) + part), stage)
     })
   }
 
@@ -64,20 +66,21 @@ inline fn run<n>(
 // one long state, in which each component fills a vector or two.
 pub fn advance_side_by_side<n, lanes>(
   grid: Grid,
-  first_steps: [F64; lanes],
+  first_steps: [StepNumber; lanes],
   steps: Size,
   starts: [[F64; n]; lanes],
   rates: pure fn(F64, [F64; n]) -> [F64; n] uses nothing,
 ) -> [[F64; n]; lanes] {
-  var joined_start = [0.0; n * lanes]
+  var joined_start = [0.0; n * lanes], float_steps = [0.0; lanes]
   for lane in 0..lanes {
+    float_steps[lane] = F64(first_steps[lane])
     for i in 0..n { joined_start[i * lanes + lane] = starts[lane][i] }
   }
 
   joined_end = if n <= max_joined_components {
-    run_joined<n, lanes>(grid, first_steps, steps, joined_start, rates)
+    run_joined<n, lanes>(grid, float_steps, steps, joined_start, rates)
   } else {
-    run_lane_by_lane<n, lanes>(grid, first_steps, steps, joined_start, rates)
+    run_lane_by_lane<n, lanes>(grid, float_steps, steps, joined_start, rates)
   }
 
   var ends = starts
