@@ -1,7 +1,8 @@
 // The classical fourth-order Runge-Kutta method. With a plan's short steps it's the accurate
 // integrator, and with its long ones the cheap integrator.
 
-import ./plan { Grid, StepNumber }
+import ./method
+import ./plan { Grid, StepNumber, max_steps }
 
 // With more components than this, a joined state spills out of the registers.
 const max_joined_components = 8
@@ -19,6 +20,11 @@ pub fn cross_slice<n>(
 ) -> [F64; n] {
   require slice < grid.slices
 
+  claim identical(
+    result,
+    method.after_steps(grid, slice * grid.steps_per_slice, grid.steps_per_slice, start, rates),
+  )
+
   advance(grid, grid.steps_before(slice), grid.steps_per_slice, start, rates)
 }
 
@@ -31,6 +37,9 @@ pub fn advance<n>(
   start: [F64; n],
   rates: pure fn(F64, [F64; n]) -> [F64; n] uses nothing,
 ) -> [F64; n] {
+  proved require first_step + steps <= max_steps
+  claim identical(result, method.after_steps(grid, first_step, steps, start, rates))
+
   if n > max_side_by_side_components { return run_large(grid, first_step, steps, start, rates) }
   run(grid, first_step, steps, start, rates)
 }
@@ -42,6 +51,9 @@ simd fn run_large<n>(
   start: [F64; n],
   rates: pure fn(F64, [F64; n]) -> [F64; n] uses nothing,
 ) -> [F64; n] {
+  proved require first_step + steps <= max_steps
+  claim identical(result, method.after_steps(grid, first_step, steps, start, rates))
+
   run(grid, first_step, steps, start, rates)
 }
 
@@ -52,14 +64,38 @@ inline fn run<n>(
   start: [F64; n],
   rates: pure fn(F64, [F64; n]) -> [F64; n] uses nothing,
 ) -> [F64; n] {
+  proved require first_step + steps <= max_steps
+  claim identical(result, method.after_steps(grid, first_step, steps, start, rates))
+
   var state = start
   for step in 0..steps {
-    state = after_step(grid.step_size, state, (part, stage) => {
-      rates(grid.time_after(F64(first_step) + F64(step) + part), stage)
-    })
+    invariant identical(state, method.after_steps(grid, first_step, step, start, rates))
+
+    proof floats_add_exactly(first_step, step)
+    state = take_step(grid, F64(first_step) + F64(step), state, rates)
   }
 
   state
+}
+
+proof fn floats_add_exactly(first_step: StepNumber, steps: StepNumber) {
+  claim identical(F64(first_step) + F64(steps), F64(first_step + steps))
+
+  prove F64(first_step) + F64(steps) == F64(first_step + steps)
+
+  cases first_step + steps == 0
+}
+
+// The state after one step, whose number is given as a float.
+inline fn take_step<n>(
+  grid: Grid,
+  number: F64,
+  state: [F64; n],
+  rates: pure fn(F64, [F64; n]) -> [F64; n] uses nothing,
+) -> [F64; n] {
+  claim identical(result, method.after_step(grid, number, state, rates))
+
+  after_step(grid.step_size, state, (part, stage) => rates(grid.time_after(number + part), stage))
 }
 
 // Does what `advance` does for several states at once, and gives the same bits. They're laid out as
@@ -71,48 +107,178 @@ pub fn advance_side_by_side<n, lanes>(
   starts: [[F64; n]; lanes],
   rates: pure fn(F64, [F64; n]) -> [F64; n] uses nothing,
 ) -> [[F64; n]; lanes] {
-  var joined_start = [0.0; n * lanes], float_steps = [0.0; lanes]
+  proved require every first_step in first_steps { first_step + steps <= max_steps }
+  claim every lane in 0..lanes {
+    identical(result[lane], method.after_steps(grid, first_steps[lane], steps, starts[lane], rates))
+  }
+
+  var joined_start = [0.0; n * lanes]
   for lane in 0..lanes {
-    float_steps[lane] = F64(first_steps[lane])
-    for i in 0..n { joined_start[i * lanes + lane] = starts[lane][i] }
+    invariant every done in 0..lane {
+      identical(lane_of<n, lanes>(joined_start, done), starts[done])
+    }
+
+    write_lane<n, lanes>(edit joined_start, lane, starts[lane])
   }
 
   joined_end = if n <= max_joined_components {
-    run_joined<n, lanes>(grid, float_steps, steps, joined_start, rates)
+    run_joined<n, lanes>(grid, first_steps, steps, joined_start, rates)
   } else {
-    run_lane_by_lane<n, lanes>(grid, float_steps, steps, joined_start, rates)
+    run_lane_by_lane<n, lanes>(grid, first_steps, steps, joined_start, rates)
   }
 
   var ends = starts
   for lane in 0..lanes {
-    for i in 0..n { ends[lane][i] = joined_end[i * lanes + lane] }
+    invariant every done in 0..lane { identical(ends[done], lane_of<n, lanes>(joined_end, done)) }
+
+    ends[lane] = read_lane<n, lanes>(joined_end, lane)
   }
 
   ends
+}
+
+// One lane's part of a joined state.
+spec fn lane_of<n, lanes>(joined: [F64], lane: Int) -> [F64; n] {
+  opaque
+
+  require joined.size == n * lanes, 0 <= lane < lanes
+  claim every i in 0..n { identical(result[i], joined[i * lanes + lane]) }
+
+  var state = [0.0; n]
+  for i in 0..n { state[i] = joined[i * lanes + lane] }
+  state
+}
+
+inline fn read_lane<n, lanes>(joined: [F64], lane: Size) -> [F64; n] {
+  require joined.size == n * lanes, lane < lanes
+
+  claim identical(result, lane_of<n, lanes>(joined, lane))
+
+  var state = [0.0; n]
+  for i in 0..n { state[i] = joined[i * lanes + lane] }
+  state
+}
+
+inline fn write_lane<n, lanes>(edit joined: [F64], lane: Size, state: [F64; n]) {
+  require joined.size == n * lanes, lane < lanes
+
+  claim identical(lane_of<n, lanes>(joined, lane), state)
+  claim every other in 0..lanes {
+    other == lane
+      or identical(lane_of<n, lanes>(joined, other), lane_of<n, lanes>(old joined, other))
+  }
+
+  for i in 0..n { joined[i * lanes + lane] = state[i] }
+}
+
+// A vector can add floats on any processor, but AVX2 can't convert to them.
+inline fn as_floats<lanes>(steps: [StepNumber; lanes]) -> [F64; lanes] {
+  claim every lane in 0..lanes { identical(result[lane], F64(steps[lane])) }
+
+  var floats = [0.0; lanes]
+  for lane in 0..lanes { floats[lane] = F64(steps[lane]) }
+  floats
 }
 
 // Steps the long state as if it were one model's. One slice's stages each wait for the last, so a
 // small model leaves the processor time for several at once.
 simd fn run_joined<n, lanes>(
   grid: Grid,
-  first_steps: [F64; lanes],
+  first_steps: [StepNumber; lanes],
   steps: Size,
   start: [F64; n * lanes],
   rates: pure fn(F64, [F64; n]) -> [F64; n] uses nothing,
 ) -> [F64; n * lanes] {
+  proved require every first_step in first_steps { first_step + steps <= max_steps }
+  claim lanes_have_run<n, lanes>(result, grid, first_steps, steps, start, rates)
+
+  firsts = as_floats(first_steps)
   var joined = start
   for step in 0..steps {
-    joined = after_step(grid.step_size, joined, (part, stage) => {
-      var joined_rates = [0.0; n * lanes]
-      for lane in 0..lanes {
-        var state = [0.0; n]
-        for i in 0..n { state[i] = stage[i * lanes + lane] }
-        lane_rates = rates(grid.time_after(first_steps[lane] + F64(step) + part), state)
-        for i in 0..n { joined_rates[i * lanes + lane] = lane_rates[i] }
-      }
+    invariant lanes_have_run<n, lanes>(joined, grid, first_steps, step, start, rates)
 
-      joined_rates
-    })
+    spec before = joined
+    joined = take_joined_step<n, lanes>(grid, firsts, F64(step), joined, rates)
+    prove every lane in 0..lanes {
+      identical(
+        lane_of<n, lanes>(joined, lane),
+        method.after_step(
+          grid,
+          F64(first_steps[lane] + step),
+          lane_of<n, lanes>(before, lane),
+          rates,
+        ),
+      )
+    } by {
+      floats_add_exactly(first_steps[lane], step)
+    }
+  }
+
+  joined
+}
+
+// Each lane has taken its own steps, from its own start.
+spec fn lanes_have_run<n, lanes>(
+  joined: [F64],
+  grid: Grid,
+  first_steps: [StepNumber; lanes],
+  steps: Int,
+  start: [F64; n * lanes],
+  rates: pure fn(F64, [F64; n]) -> [F64; n] uses nothing,
+) -> Bool {
+  joined.size == n * lanes and every lane in 0..lanes {
+    identical(
+      lane_of<n, lanes>(joined, lane),
+      method.after_steps(grid, first_steps[lane], steps, lane_of<n, lanes>(start, lane), rates),
+    )
+  }
+}
+
+inline fn take_joined_step<n, lanes>(
+  grid: Grid,
+  firsts: [F64; lanes],
+  step: F64,
+  joined: [F64; n * lanes],
+  rates: pure fn(F64, [F64; n]) -> [F64; n] uses nothing,
+) -> [F64; n * lanes] {
+  claim every lane in 0..lanes {
+    identical(
+      lane_of<n, lanes>(result, lane),
+      method.after_step(grid, firsts[lane] + step, lane_of<n, lanes>(joined, lane), rates),
+    )
+  }
+
+  after_step(grid.step_size, joined, (part, stage) => {
+    joined_rates<n, lanes>(grid, firsts, step, part, stage, rates)
+  })
+}
+
+inline fn joined_rates<n, lanes>(
+  grid: Grid,
+  firsts: [F64; lanes],
+  step: F64,
+  part: F64,
+  stage: [F64; n * lanes],
+  rates: pure fn(F64, [F64; n]) -> [F64; n] uses nothing,
+) -> [F64; n * lanes] {
+  claim every lane in 0..lanes {
+    identical(
+      lane_of<n, lanes>(result, lane),
+      rates(grid.time_after(firsts[lane] + step + part), lane_of<n, lanes>(stage, lane)),
+    )
+  }
+
+  var joined = [0.0; n * lanes]
+  for lane in 0..lanes {
+    invariant every done in 0..lane {
+      identical(
+        lane_of<n, lanes>(joined, done),
+        rates(grid.time_after(firsts[done] + step + part), lane_of<n, lanes>(stage, done)),
+      )
+    }
+
+    time = grid.time_after(firsts[lane] + step + part)
+    write_lane<n, lanes>(edit joined, lane, rates(time, read_lane<n, lanes>(stage, lane)))
   }
 
   joined
@@ -123,22 +289,39 @@ simd fn run_joined<n, lanes>(
 // several times slower. Its `mul_add`s still get it AVX2.
 fn run_lane_by_lane<n, lanes>(
   grid: Grid,
-  first_steps: [F64; lanes],
+  first_steps: [StepNumber; lanes],
   steps: Size,
   start: [F64; n * lanes],
   rates: pure fn(F64, [F64; n]) -> [F64; n] uses nothing,
 ) -> [F64; n * lanes] {
+  proved require every first_step in first_steps { first_step + steps <= max_steps }
+  claim lanes_have_run<n, lanes>(result, grid, first_steps, steps, start, rates)
+
+  firsts = as_floats(first_steps)
+
   // An array would be split among far more registers than there are, and copied at every step.
   var joined = copy start[..]
   for step in 0..steps {
-    for lane in 0..lanes {
-      var state = [0.0; n]
-      for i in 0..n { state[i] = joined[i * lanes + lane] }
-      next = after_step(grid.step_size, state, (part, stage) => {
-        rates(grid.time_after(first_steps[lane] + F64(step) + part), stage)
-      })
+    invariant lanes_have_run<n, lanes>(joined, grid, first_steps, step, start, rates)
 
-      for i in 0..n { joined[i * lanes + lane] = next[i] }
+    for lane in 0..lanes {
+      invariant joined.size == n * lanes
+      invariant every other in 0..lanes {
+        identical(
+          lane_of<n, lanes>(joined, other),
+          method.after_steps(
+            grid,
+            first_steps[other],
+            if other < lane { step + 1 } else { step },
+            lane_of<n, lanes>(start, other),
+            rates,
+          ),
+        )
+      }
+
+      proof floats_add_exactly(first_steps[lane], step)
+      next = take_step(grid, firsts[lane] + F64(step), read_lane<n, lanes>(joined, lane), rates)
+      write_lane<n, lanes>(edit joined, lane, next)
     }
   }
 
@@ -161,15 +344,20 @@ inline fn after_step<n>(
   k3 = rates_at(0.5, add_scaled(state, k2, half))
   k4 = rates_at(1.0, add_scaled(state, k3, step_size))
 
-  var next = [0.0; n]
-  for i in 0..n {
-    next[i] = ((k2[i] + k3[i]).mul_add(2.0, k1[i]) + k4[i]).mul_add(sixth, state[i])
-  }
+  add_scaled(state, weigh(k1, k2, k3, k4), sixth)
+}
 
-  next
+inline fn weigh<n>(k1: [F64; n], k2: [F64; n], k3: [F64; n], k4: [F64; n]) -> [F64; n] {
+  claim identical(result, method.weighted_sum(k1, k2, k3, k4))
+
+  var sum = [0.0; n]
+  for i in 0..n { sum[i] = (k2[i] + k3[i]).mul_add(2.0, k1[i]) + k4[i] }
+  sum
 }
 
 inline fn add_scaled<n>(state: [F64; n], rates: [F64; n], duration: F64) -> [F64; n] {
+  claim identical(result, method.carried(state, rates, duration))
+
   var sum = [0.0; n]
   for i in 0..n { sum[i] = rates[i].mul_add(duration, state[i]) }
   sum
