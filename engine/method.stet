@@ -70,6 +70,7 @@ pub proof fn steps_join<n>(
   rates: pure fn(F64, [F64; n]) -> [F64; n] uses nothing,
 ) {
   require done >= 0, more >= 0, next == first + done
+
   about after_steps(grid, next, more, after_steps(grid, first, done, start, rates), rates)
   claim identical(
     after_steps(grid, next, more, after_steps(grid, first, done, start, rates), rates),
