@@ -116,10 +116,13 @@ fn Band.correct<n>(
   coarse: Grid,
   rates: pure fn(F64, [F64; n]) -> [F64; n] uses nothing,
 ) {
-  accurate_ends = @states[estimate.next_slice - @first_slice..]
-  estimate.sweep(@end_slice, accurate_ends, (slice, state) => {
-    runge_kutta.cross_slice(coarse, slice, state, rates)
-  })
+  while estimate.next_slice < min(@end_slice, estimate.states.size) {
+    decreases @end_slice - estimate.next_slice
+
+    slice = estimate.next_slice
+    forecast = runge_kutta.cross_slice(coarse, slice, estimate.states[slice], rates)
+    estimate.sweep_slice(forecast, @states.get(slice - @first_slice))
+  }
 }
 
 // Advances each band by its number of steps, on all cores.

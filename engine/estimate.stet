@@ -1,5 +1,6 @@
 // The serial half of parareal: a forecast of the boundary states, and the sweep that corrects it.
-// `cheap(slice, state)` is always the cheap integrator's state at the end of a slice.
+
+import ./method
 
 // The start, or the accurate integrator's state at this boundary, holds a NaN or an infinity.
 pub data NotFinite { boundary: Int }
@@ -8,7 +9,11 @@ NotFinite is Shown {
   fn text(self) -> LogLine { "the state at boundary {@boundary} isn't finite" }
 }
 
-pub fn is_finite<n>(state: [F64; n]) -> Bool { state.all(x => x.is_finite()) }
+pub fn is_finite<n>(state: [F64; n]) -> Bool {
+  claim result == method.is_finite(state)
+
+  state.all(x => x.is_finite())
+}
 
 // The best guess so far at each boundary's state. The first `rounds` slices are *settled*: they end
 // where the accurate integrator does. The later ones that have a starting state are *open*.
@@ -22,15 +27,29 @@ pub type Estimate<n> {
   // The slice that the sweep has reached. The states after its start are still the last round's.
   pub readonly next_slice: Size,
   // Where the cheap integrator ended each slice, when it was last swept.
-  forecasts: List<[F64; n]>,
+  pub readonly forecasts: List<[F64; n]>,
   // The most that this round has moved each component.
   moved: [F64; n],
   // Whether this round began with a state at every boundary.
   was_whole: Bool,
+  // The states that this round began with. The forecast began with none.
+  pub readonly earlier: ProofOnly<List<[F64; n]>>,
 }
   claim @rounds < @states.size <= @slices + 1
-  claim @rounds <= @next_slice <= @slices
-  claim every state in @states { is_finite(state) }
+  claim @rounds <= @next_slice <= min(@slices, @states.size)
+  claim every state in @states { method.is_finite(state) }
+  claim @earlier.size <= @slices + 1 and @was_whole == (@earlier.size > @slices)
+  // Unless the sweep has stopped short, the states ahead of it are the earlier ones, and it has
+  // measured the moves behind it.
+  claim if @next_slice < @states.size {
+    @states.size == max(@earlier.size, @next_slice + 1)
+      and every k in @next_slice + 1..@states.size { identical(@states[k], @earlier[k]) }
+  }
+  claim if @next_slice < @states.size and @was_whole {
+    every i in 0..n {
+      identical(@moved[i], method.largest_move(@earlier, @states, i, @next_slice + 1))
+    }
+  }
 
 // A list that grows leaves its smaller copies behind, so room is made in advance. A longer history
 // gets more as it needs it, since its forecast may blow up long before the end.
@@ -38,9 +57,14 @@ const max_reserved_boundaries = 1 << 16
 
 // An estimate that has only its start. Sweeping it with no accurate ends makes the forecast.
 pub fn Estimate.new<n>(slices: Size, start: [F64; n]) -> Estimate<n> fails NotFinite {
-  claim fails == not is_finite(start)
+  claim fails == not method.is_finite(start)
+  claim if fails NotFinite { boundary } { boundary == 0 }
   claim if succeeds {
-    result.slices == slices and result.rounds == 0 and identical(result.states[0], start)
+    result.slices == slices
+      and result.rounds == 0
+      and identical(result.states[0], start)
+      and result.next_slice == 0
+      and result.earlier.size == 0
   }
 
   if not is_finite(start) { fail NotFinite { boundary: 0 } }
@@ -57,6 +81,7 @@ pub fn Estimate.new<n>(slices: Size, start: [F64; n]) -> Estimate<n> fails NotFi
     forecasts,
     moved: [0.0; n],
     was_whole: false,
+    earlier: proof_only([]),
   }
 }
 
@@ -73,7 +98,8 @@ pub fn Estimate.starts<n>(self, first: Size, end: Size) -> [[F64; n]] {
 pub fn Estimate.settle<n>(edit self, accurate_end: [F64; n]) fails NotFinite {
   require @rounds < @slices
 
-  claim fails == not is_finite(accurate_end)
+  claim fails == not method.is_finite(accurate_end)
+  claim if fails NotFinite { boundary } { boundary == old @rounds + 1 }
   claim @slices == old @slices
 
   // What was settled stays as it was, and one more slice ends where the accurate integrator did.
@@ -82,49 +108,61 @@ pub fn Estimate.settle<n>(edit self, accurate_end: [F64; n]) fails NotFinite {
     @rounds == (old @rounds) + 1 and identical(@states[@rounds], accurate_end)
   }
 
+  claim if succeeds {
+    @next_slice == @rounds
+      and identical(@earlier, old @states)
+      and identical(@forecasts, old @forecasts)
+  }
+
   if not is_finite(accurate_end) { fail NotFinite { boundary: @rounds + 1 } }
 
+  @earlier = proof_only(@states)
   @was_whole = @states.size > @slices
   @moved = [0.0; n]
   move_boundary(edit @states, edit @moved, @rounds + 1, accurate_end)
   @rounds += 1
   @next_slice = @rounds
+  proof unchanged_states_have_not_moved(@earlier, @states, @rounds)
 }
 
-// Carries the cheap integrator on from `next_slice`, as far as the boundary `end`. It's corrected
-// on as many of those slices as there are `accurate_ends`, which the accurate integrator reached
-// from the last round's states.
-pub fn Estimate.sweep<n>(
-  edit self,
-  end: Size,
-  accurate_ends: [[F64; n]],
-  cheap: pure fn(Size, [F64; n]) -> [F64; n] uses nothing,
-) {
-  require @next_slice <= end <= @slices
+// Sweeps through `next_slice`, given where the cheap integrator now ends it. That's corrected if
+// there's an `accurate_end`, which the accurate integrator reached from the last round's state.
+pub inline fn Estimate.sweep_slice<n>(edit self, forecast: [F64; n], accurate_end: [F64; n]?) {
+  require @next_slice < min(@slices, @states.size)
 
-  claim @slices == old @slices and @rounds == old @rounds and @next_slice == end
-  claim every k in 0..=@rounds { identical(@states[k], (old @states)[k]) }
-
-  for slice in @next_slice..end {
-    if slice >= @states.size { break }
-
-    forecast = cheap(slice, @states[slice])
-    @forecasts.grow_to(slice + 1, forecast)
-    old_forecast = replace(edit @forecasts[slice], forecast)
-    guess = if accurate_ends.get(slice - @next_slice) is some(accurate_end) {
-      shifted(accurate_end, old_forecast, forecast)
+  spec slice = old @next_slice
+  claim @slices == old @slices and @rounds == old @rounds and @next_slice == slice + 1
+  claim identical(@earlier, old @earlier)
+  claim @states.size > slice and every k in 0..=slice { identical(@states[k], (old @states)[k]) }
+  claim {
+    guess = if accurate_end is some(end) {
+      method.corrected(end, (old @forecasts).get(slice) else forecast, forecast)
     } else {
       forecast
     }
 
-    if is_finite(guess) {
-      move_boundary(edit @states, edit @moved, slice + 1, guess)
-    } else {
-      @states.truncate(slice + 1)
-    }
+    identical(@states.get(slice + 1), if method.is_finite(guess) { guess } else { none })
   }
 
-  @next_slice = end
+  claim @forecasts.size == max(old @forecasts.size, slice + 1)
+    and identical(@forecasts[slice], forecast)
+  claim every k in 0..old @forecasts.size {
+    k == slice or identical(@forecasts[k], (old @forecasts)[k])
+  }
+
+  @forecasts.grow_to(@next_slice + 1, forecast)
+  old_forecast = replace(edit @forecasts[@next_slice], forecast)
+  guess = if accurate_end is some(end) { shifted(end, old_forecast, forecast) } else { forecast }
+
+  @next_slice += 1
+  if is_finite(guess) {
+    move_boundary(edit @states, edit @moved, @next_slice, guess)
+    proof if @was_whole {
+      later_states_are_ignored(@earlier, old @states, @states, @next_slice)
+    }
+  } else {
+    @states.truncate(@next_slice)
+  }
 }
 
 // Gives a boundary its new state, or its first, and notes how far it moved.
@@ -135,6 +173,14 @@ inline fn move_boundary<n>(
   state: [F64; n],
 ) {
   require boundary <= states.size
+
+  claim states.size == max(old states.size, boundary + 1) and identical(states[boundary], state)
+  claim every k in 0..old states.size { k == boundary or identical(states[k], (old states)[k]) }
+  claim if boundary < old states.size {
+    every i in 0..n {
+      identical(moved[i], max((old moved)[i], (state[i] - (old states)[boundary][i]).abs()))
+    }
+  }
 
   if boundary == states.size {
     states.push(state)
@@ -147,6 +193,8 @@ inline fn move_boundary<n>(
 // Parareal's correction: moves an accurate end as far as the forecast has moved. The forecasts are
 // subtracted first, so that wild ones can't round the accurate end away.
 fn shifted<n>(accurate_end: [F64; n], old_forecast: [F64; n], forecast: [F64; n]) -> [F64; n] {
+  claim identical(result, method.corrected(accurate_end, old_forecast, forecast))
+
   var end = accurate_end
   for i in 0..n { end[i] += forecast[i] - old_forecast[i] }
   end
@@ -155,17 +203,29 @@ fn shifted<n>(accurate_end: [F64; n], old_forecast: [F64; n], forecast: [F64; n]
 // The round's largest change in any component at any boundary, as a fraction of that component's
 // largest size. It's infinite if the estimate stopped short, before the round or after it.
 pub fn Estimate.change<n>(self) -> F64 {
-  claim if @states.size <= @slices { result == F64.infinity() }
+  proved require @next_slice == min(@slices, @states.size)
+  claim identical(
+    result,
+    if min(@earlier.size, @states.size) > @slices {
+      method.change_between(@earlier, @states, n)
+    } else {
+      F64.infinity()
+    },
+  )
 
   if @states.size <= @slices or not @was_whole { return F64.infinity() }
 
   var sizes = [0.0; n]
-  for state in @states {
+  for k, state in @states {
+    invariant every i in 0..n { identical(sizes[i], method.largest_size(@states, i, k)) }
+
     for i in 0..n { sizes[i] = max(sizes[i], state[i].abs()) }
   }
 
   var change = 0.0
   for i in 0..n {
+    invariant identical(change, method.change_between(@earlier, @states, i))
+
     if @moved[i] > 0.0 { change = max(change, @moved[i] / sizes[i]) }
   }
 
@@ -177,4 +237,44 @@ pub fn Estimate.into_states<n>(take self) -> List<[F64; n]> {
   claim identical(result, old @states)
 
   take @states
+}
+
+proof fn later_states_are_ignored<n>(
+  earlier: [[F64; n]],
+  a: [[F64; n]],
+  b: [[F64; n]],
+  count: Int,
+) {
+  require 0 <= count <= min(earlier.size, min(a.size, b.size)),
+    every k in 0..count { identical(a[k], b[k]) }
+  decreases count
+  claim every i in 0..n {
+    identical(method.largest_move(earlier, a, i, count), method.largest_move(earlier, b, i, count))
+  }
+
+  if count > 0 { later_states_are_ignored(earlier, a, b, count - 1) }
+}
+
+proof fn unchanged_states_have_not_moved<n>(earlier: [[F64; n]], states: [[F64; n]], count: Int) {
+  require 0 <= count <= min(earlier.size, states.size)
+  require every k in 0..count {
+    identical(states[k], earlier[k]) and method.is_finite(states[k])
+  }
+
+  decreases count
+  claim every i in 0..n {
+    identical(method.largest_move(earlier, states, i, count), 0.0)
+  }
+
+  if count > 0 {
+    unchanged_states_have_not_moved(earlier, states, count - 1)
+    prove every x in states[count - 1] { identical((x - x).abs(), 0.0) } by { no_move(x) }
+  }
+}
+
+proof fn no_move(x: F64) {
+  require x.is_finite()
+  claim identical((x - x).abs(), 0.0)
+
+  prove x - x == 0.0
 }

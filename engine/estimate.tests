@@ -11,6 +11,20 @@ fn double_below(limit: F64, state: [F64; 1]) -> [F64; 1] {
   [if state[0] < limit { 2.0 * state[0] } else { F64.nan() }]
 }
 
+// Sweeps on to the boundary `end`, correcting as many slices as there are `accurate_ends`.
+fn Estimate.sweep<n>(
+  edit self,
+  end: Size,
+  accurate_ends: [[F64; n]],
+  cheap: pure fn(Size, [F64; n]) -> [F64; n] uses nothing,
+) {
+  first = @next_slice
+  for slice in first..end {
+    if slice >= @states.size { break }
+    @sweep_slice(cheap(slice, @states[slice]), accurate_ends.get(slice - first))
+  }
+}
+
 fn forecast<n>(
   slices: Size,
   start: [F64; n],

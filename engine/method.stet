@@ -77,3 +77,57 @@ pub proof fn steps_join<n>(
     after_steps(grid, first, done + more, start, rates),
   )
 }
+
+pub spec fn is_finite<n>(state: [F64; n]) -> Bool {
+  every x in state { x.is_finite() }
+}
+
+// Parareal's correction: accurate end + (forecast - old forecast)
+pub spec fn corrected<n>(
+  accurate_end: [F64; n],
+  old_forecast: [F64; n],
+  forecast: [F64; n],
+) -> [F64; n] {
+  opaque
+
+  claim every i in 0..n {
+    identical(result[i], accurate_end[i] + (forecast[i] - old_forecast[i]))
+  }
+
+  var end = accurate_end
+  for i in 0..n { end[i] = accurate_end[i] + (forecast[i] - old_forecast[i]) }
+  end
+}
+
+// The change from one history to another that's as long: the most that any of the first
+// `components` moved at any boundary, as a fraction of that component's largest size in the new
+// history.
+pub spec fn change_between<n>(earlier: [[F64; n]], states: [[F64; n]], components: Int) -> F64 {
+  require earlier.size == states.size, components <= n
+  decreases components
+
+  if components <= 0 { return 0.0 }
+  i = components - 1
+  others = change_between(earlier, states, i)
+  moved = largest_move(earlier, states, i, states.size)
+  if moved > 0.0 { max(others, moved / largest_size(states, i, states.size)) } else { others }
+}
+
+// The most that component `i` moved at the first `count` boundaries.
+pub spec fn largest_move<n>(earlier: [[F64; n]], states: [[F64; n]], i: Int, count: Int) -> F64 {
+  require 0 <= i < n, count <= earlier.size, count <= states.size
+  decreases count
+
+  if count <= 0 { return 0.0 }
+  k = count - 1
+  max(largest_move(earlier, states, i, k), (states[k][i] - earlier[k][i]).abs())
+}
+
+// The largest size of component `i` at the first `count` boundaries.
+pub spec fn largest_size<n>(states: [[F64; n]], i: Int, count: Int) -> F64 {
+  require 0 <= i < n, count <= states.size
+  decreases count
+
+  if count <= 0 { return 0.0 }
+  max(largest_size(states, i, count - 1), states[count - 1][i].abs())
+}
