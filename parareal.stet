@@ -4,6 +4,7 @@ pub module
 
 import ./engine/bands as banding { Bands, schedule_for }
 import ./engine/estimate as estimates { Estimate, is_finite }
+import ./engine/method
 import ./engine/plan as plans
 import ./engine/runge_kutta
 import ./models/star
@@ -49,6 +50,34 @@ pub fn integrate<n>(
   rates: pure fn(F64, [F64; n]) -> [F64; n] uses nothing,
   options: Options = Options {},
 ) -> Outcome<n> fails NotFinite {
+  spec problem = method.problem_of(plan, start)
+
+  // After k rounds, the first k slices end where the serial run's do.
+  claim if succeeds and result is :converged(history) | :stopped_early(history) {
+    every k in 0..=history.rounds { identical(history.states[k], problem.serial_state(k, rates)) }
+  }
+
+  // The states and the change are the method's, after the number of rounds that's reported. No
+  // earlier round's change was below the tolerance.
+  claim if succeeds and result is :converged(history) | :stopped_early(history) {
+    problem.is_estimate(history.states, history.rounds, rates)
+      and identical(history.last_change, problem.change(history.rounds, rates))
+      and every round in 0..history.rounds {
+        not (problem.change(round, rates) < options.tolerance)
+      }
+  }
+
+  claim if succeeds and result is :converged(history) | :stopped_early(history) {
+    every k in 0..history.times.size { identical(history.times[k], plan.boundary_time(k)) }
+  }
+
+  // It fails only where the serial run does, and only if its rounds get that far.
+  claim if fails NotFinite { boundary } {
+    problem.first_blows_up_at(boundary, rates)
+      and boundary <= (options.max_rounds else plan.slices)
+      and every round in 0..boundary { not (problem.change(round, rates) < options.tolerance) }
+  }
+
   claim if succeeds and result is :converged(history) {
     (history.last_change < options.tolerance or history.rounds == plan.slices)
       and history.states.size == plan.slices + 1
@@ -70,17 +99,33 @@ pub fn integrate<n>(
 
   round_limit = min(plan.slices, options.max_rounds else plan.slices)
   var estimate = Estimate.new(plan.slices, start)
-  var bands = Bands<n>.new(plan, schedule_for<n>(plan, options.may_group_slices))
+  var bands = Bands.new(plan, start, schedule_for<n>(plan, options.may_group_slices))
   bands.sweep(edit estimate, is_last: round_limit == 0, rates)
 
   var change = F64.infinity()
   while estimate.rounds < round_limit and not (change < options.tolerance) {
+    invariant identical(bands.problem, problem)
+    invariant estimate.slices == plan.slices and estimate.rounds <= round_limit
+    invariant estimate.follows(problem, rates) and estimate.is_swept_to(plan.slices)
+    invariant estimate.rounds == round_limit or bands.are_ready_to_rerun(estimate.rounds, rates)
+    invariant identical(change, problem.change(estimate.rounds, rates))
+    invariant every round in 0..estimate.rounds {
+      not (problem.change(round, rates) < options.tolerance)
+    }
+
     decreases round_limit - estimate.rounds
 
+    proof estimates.swept_is_estimate(estimate, problem, rates)
     estimate.settle(bands.rerun(rates))
     bands.sweep(edit estimate, is_last: estimate.rounds == round_limit, rates)
     change = estimate.change()
+    proof estimates.swept_is_estimate(estimate, problem, rates)
+    proof method.change_of_estimates(
+      problem, estimate.rounds, estimate.earlier, estimate.states, rates,
+    )
   }
+
+  proof estimates.swept_is_estimate(estimate, problem, rates)
 
   has_converged = change < options.tolerance or estimate.rounds == plan.slices
   history = history_of(plan, estimate, change)
@@ -100,11 +145,25 @@ pub fn integrate_serially<n>(
   start: [F64; n],
   rates: pure fn(F64, [F64; n]) -> [F64; n] uses nothing,
 ) -> List<[F64; n]> fails NotFinite {
+  spec problem = method.problem_of(plan, start)
+  claim if succeeds {
+    result.size == plan.slices + 1 and every k, state in result {
+      identical(state, problem.serial_state(k, rates)) and method.is_finite(state)
+    }
+  }
+
+  claim if fails NotFinite { boundary } { problem.first_blows_up_at(boundary, rates) }
+
   if not is_finite(start) { fail NotFinite { boundary: 0 } }
 
   fine = plans.fine_grid(plan)
   var states: List<[F64; n]> = [start]
   for slice in 0..plan.slices {
+    invariant states.size == slice + 1
+    invariant every k, state in states {
+      identical(state, problem.serial_state(k, rates)) and method.is_finite(state)
+    }
+
     end = runge_kutta.cross_slice(fine, slice, states[slice], rates)
     if not is_finite(end) { fail NotFinite { boundary: slice + 1 } }
     states.push(end)

@@ -4,8 +4,11 @@
 // later bands take the accurate steps that they held back, and the earlier ones, which have their
 // new starts, begin the next round. Each advances by the same number of steps, called the *lead*.
 
+part proofs/bands
+
 import parallel
 import ./estimate { Estimate, NotFinite }
+import ./method { Problem }
 import ./plan as plans { Grid, Plan }
 import ./rerun { Stretch }
 import ./runge_kutta
@@ -31,6 +34,8 @@ pub data Schedule { lead: Size, may_group: Bool }
 
 // The schedule in which a band's lead takes one core about as long as sweeping it does.
 pub fn schedule_for<n>(plan: Plan, may_group: Bool) -> Schedule {
+  claim result.lead <= plan.fine_steps_per_slice / (band_count - 1)
+
   coarse_steps = plan.coarse_steps_per_slice
   if coarse_steps < min_overlapped_steps / plan.slices { return Schedule { lead: 0, may_group } }
 
@@ -39,15 +44,33 @@ pub fn schedule_for<n>(plan: Plan, may_group: Bool) -> Schedule {
   Schedule { lead, may_group }
 }
 
-pub type Bands<n> { fine: Grid, coarse: Grid, schedule: Schedule, bands: [Band<n>; band_count] }
+pub type Bands<n> {
+  fine: Grid,
+  coarse: Grid,
+  schedule: Schedule,
+  bands: [Band<n>; band_count],
+  pub readonly problem: ProofOnly<Problem<n>>,
+}
+  claim identical(@fine, @problem.fine) and identical(@coarse, @problem.coarse)
+  claim @coarse.slices == @fine.slices
+  claim @schedule.lead * (band_count - 1) <= @fine.steps_per_slice
 
 // Bands that have no states yet, so that their first sweep makes the forecast.
-pub fn Bands.new<n>(plan: Plan, schedule: Schedule) -> Bands<n> {
+pub fn Bands.new<n>(plan: Plan, _start: [F64; n], schedule: Schedule) -> Bands<n> {
   require schedule.lead <= plan.fine_steps_per_slice / (band_count - 1)
+
+  claim identical(result.problem, method.problem_of(plan, _start)) and result.are_new()
 
   var bands = [Band<n> {}; band_count]
   for place, edit band in bands { band.reset(place, 0, plan.slices) }
-  Bands { fine: plans.fine_grid(plan), coarse: plans.coarse_grid(plan), schedule, bands }
+  (fine, coarse) = (plans.fine_grid(plan), plans.coarse_grid(plan))
+  Bands {
+    fine,
+    coarse,
+    schedule,
+    bands,
+    problem: proof_only(Problem { fine, coarse, start: _start }),
+  }
 }
 
 // Empties the band, and gives it its share of the slices that are open after so many rounds. The
@@ -55,6 +78,8 @@ pub fn Bands.new<n>(plan: Plan, schedule: Schedule) -> Bands<n> {
 // more than one slice in a round, so sweeping its old slices finds all of its new starts.
 fn Band.reset<n>(edit self, place: Size, rounds: Size, slices: Size) {
   require place < band_count, rounds <= slices
+
+  claim @has_share(place, rounds, slices) and @steps_done == 0 and @states.size == 0
 
   @first_slice = rounds + ((slices - rounds) * place).ceil_div(band_count)
   @end_slice = rounds + ((slices - rounds) * (place + 1)).ceil_div(band_count)
@@ -68,6 +93,11 @@ pub fn Bands.rerun<n>(
   edit self,
   rates: pure fn(F64, [F64; n]) -> [F64; n] uses nothing,
 ) -> [F64; n] {
+  spec round = (old self).settled_slices() + 1
+  proved require @are_ready_to_rerun(round - 1, rates), round <= @problem.fine.slices
+  claim identical(@problem, old @problem) and @are_ready_to_sweep(round, rates)
+  claim identical(result, @problem.serial_state(round, rates))
+
   var steps: [Size; band_count] = [0; band_count]
   for place, band in @bands {
     steps[place] = @fine.steps_per_slice - band.steps_done - place * @schedule.lead
@@ -85,28 +115,55 @@ pub fn Bands.sweep<n>(
   is_last: Bool,
   rates: pure fn(F64, [F64; n]) -> [F64; n] uses nothing,
 ) {
+  proved require @are_ready_to_sweep(estimate.rounds, rates)
+  proved require estimate.follows(@problem, rates), estimate.next_slice == estimate.rounds
+  claim identical(@problem, old @problem)
   claim estimate.slices == old estimate.slices and estimate.rounds == old estimate.rounds
-  claim every k in 0..=estimate.rounds { identical(estimate.states[k], (old estimate.states)[k]) }
+  claim estimate.follows(@problem, rates) and estimate.is_swept_to(estimate.slices)
+  claim is_last or @are_ready_to_rerun(estimate.rounds, rates)
 
-  (coarse, lead) = (@coarse, @schedule.lead)
+  (coarse, lead, problem) = (@coarse, @schedule.lead, @problem)
   for place in 0..band_count {
+    invariant estimate.slices == old estimate.slices and estimate.rounds == old estimate.rounds
+    invariant identical(@problem, problem) and estimate.follows(problem, rates)
+    invariant estimate.is_swept_to(share_start(place, max(estimate.rounds - 1, 0), estimate.slices))
+    invariant @are_at(estimate.rounds, place, is_last, rates) and @schedule.lead == lead
+
     var band = replace(edit @bands[place], Band {})
     if lead > 0 {
       _ = parallel.both_complete(
-        () => band.correct(edit estimate, coarse, rates),
+        () => band.correct(edit estimate, coarse, problem, rates),
         () => @advance([lead; band_count], rates),
       )
     } else {
-      band.correct(edit estimate, coarse, rates)
+      band.correct(edit estimate, coarse, problem, rates)
     }
 
     band.reset(place, estimate.rounds, estimate.slices)
-    if not is_last {
-      band.states.extend(estimate.starts(band.first_slice, band.end_slice))
-    }
+    if not is_last { band.begin(estimate, problem, rates) }
 
     @bands[place] = band
   }
+}
+
+// Takes the starting states of the band's slices.
+fn Band.begin<n>(
+  edit self,
+  estimate: Estimate<n>,
+  problem: ProofOnly<Problem<n>>,
+  rates: pure fn(F64, [F64; n]) -> [F64; n] uses nothing,
+) {
+  proved require @first_slice <= @end_slice <= estimate.slices, @states.size == 0, @steps_done == 0
+  proved require estimate.follows(problem, rates), estimate.is_swept_to(@end_slice - 1)
+  claim @first_slice == old @first_slice and @end_slice == old @end_slice and @steps_done == 0
+  claim @first_slice + @states.size <= @end_slice
+  claim @reruns(problem, estimate.rounds, rates)
+
+  proof if estimate.next_slice == estimate.states.size {
+    method.guesses_stop(problem, estimate.rounds, estimate.next_slice, estimate.slices, rates)
+  }
+
+  @states.extend(estimate.starts(@first_slice, @end_slice))
 }
 
 // Sweeps the estimate through the band's slices, apart from one that has just been settled.
@@ -114,14 +171,32 @@ fn Band.correct<n>(
   self,
   edit estimate: Estimate<n>,
   coarse: Grid,
+  problem: ProofOnly<Problem<n>>,
   rates: pure fn(F64, [F64; n]) -> [F64; n] uses nothing,
 ) {
+  require @end_slice <= min(estimate.slices, coarse.slices)
+
+  proved require identical(coarse, problem.coarse)
+  proved require estimate.follows(problem, rates), estimate.is_swept_to(@first_slice)
+  proved require @reruns(problem, estimate.rounds - 1, rates)
+  proved require estimate.rounds == 0 or @steps_done == problem.fine.steps_per_slice
+  claim estimate.slices == old estimate.slices and estimate.rounds == old estimate.rounds
+  claim estimate.follows(problem, rates) and estimate.is_swept_to(@end_slice)
+
   while estimate.next_slice < min(@end_slice, estimate.states.size) {
+    invariant estimate.slices == old estimate.slices and estimate.rounds == old estimate.rounds
+    invariant estimate.follows(problem, rates) and estimate.is_swept_to(@first_slice)
     decreases @end_slice - estimate.next_slice
 
     slice = estimate.next_slice
     forecast = runge_kutta.cross_slice(coarse, slice, estimate.states[slice], rates)
     estimate.sweep_slice(forecast, @states.get(slice - @first_slice))
+    prove identical(
+      estimate.states.get(slice + 1),
+      problem.guess(estimate.rounds, slice + 1, rates),
+    ) by {
+      unfold problem.guess(estimate.rounds, slice + 1, rates)
+    }
   }
 }
 
@@ -131,16 +206,33 @@ fn Bands.advance<n>(
   steps: [Size; band_count],
   rates: pure fn(F64, [F64; n]) -> [F64; n] uses nothing,
 ) {
-  (grid, may_group) = (@fine, @schedule.may_group)
-  @bands.parallel_each((place, edit band) => {
-    stretch = Stretch {
-      grid,
-      first_slice: band.first_slice,
-      steps_done: band.steps_done,
-      steps: steps[place],
-    }
+  proved require every place, band in @bands {
+    band.steps_done + steps[place] <= @fine.steps_per_slice
+      and band.first_slice + band.states.size <= @fine.slices
+  }
 
-    rerun.advance_slices(stretch, edit band.states, may_group, rates)
-    band.steps_done += stretch.steps
-  })
+  claim identical(self, Bands { ..old self, bands: @bands })
+  claim every place in 0..band_count {
+    @bands[place].has_advanced((old @bands)[place], @fine, steps[place], rates)
+  }
+
+  (grid, may_group) = (@fine, @schedule.may_group)
+  @bands.parallel_each((place, edit band) => band.advance(grid, steps[place], may_group, rates))
+}
+
+// Takes more steps in each of the band's slices.
+fn Band.advance<n>(
+  edit self,
+  grid: Grid,
+  steps: Size,
+  may_group: Bool,
+  rates: pure fn(F64, [F64; n]) -> [F64; n] uses nothing,
+) {
+  require @steps_done + steps <= grid.steps_per_slice, @first_slice + @states.size <= grid.slices
+
+  claim @has_advanced(old self, grid, steps, rates)
+
+  stretch = Stretch { grid, first_slice: @first_slice, steps_done: @steps_done, steps }
+  rerun.advance_slices(stretch, edit @states, may_group, rates)
+  @steps_done += steps
 }

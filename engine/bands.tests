@@ -6,7 +6,7 @@ fn driven(time: F64, state: [F64; 2]) -> [F64; 2] {
 // The states after the forecast and after each of the first rounds, until one isn't finite.
 fn estimates(plan: Plan, push: F64, schedule: Schedule) -> List<List<[F64; 2]>> {
   var estimate = Estimate.new(plan.slices, [0.0, push])
-  var bands = Bands<2>.new(plan, schedule), seen = List<List<[F64; 2]>>()
+  var bands = Bands.new(plan, [0.0, push], schedule), seen = List<List<[F64; 2]>>()
   last_round = min(plan.slices, 6)
   for round in 0..=last_round {
     if round > 0 {

@@ -1,6 +1,8 @@
 // The serial half of parareal: a forecast of the boundary states, and the sweep that corrects it.
 
-import ./method
+part proofs/estimate
+
+import ./method { Problem }
 
 // The start, or the accurate integrator's state at this boundary, holds a NaN or an infinity.
 pub data NotFinite { boundary: Int }
@@ -88,6 +90,9 @@ pub fn Estimate.new<n>(slices: Size, start: [F64; n]) -> Estimate<n> fails NotFi
 // The starting states of the slices in `first..end` that have one.
 pub fn Estimate.starts<n>(self, first: Size, end: Size) -> [[F64; n]] {
   require first <= end
+
+  claim result.size == min(end, @states.size) - min(first, @states.size)
+  claim every k in 0..result.size { identical(result[k], @states[first + k]) }
 
   @states[min(first, @states.size)..min(end, @states.size)]
 }
@@ -203,7 +208,7 @@ fn shifted<n>(accurate_end: [F64; n], old_forecast: [F64; n], forecast: [F64; n]
 // The round's largest change in any component at any boundary, as a fraction of that component's
 // largest size. It's infinite if the estimate stopped short, before the round or after it.
 pub fn Estimate.change<n>(self) -> F64 {
-  proved require @next_slice == min(@slices, @states.size)
+  proved require @is_swept_to(@slices)
   claim identical(
     result,
     if min(@earlier.size, @states.size) > @slices {
@@ -237,44 +242,4 @@ pub fn Estimate.into_states<n>(take self) -> List<[F64; n]> {
   claim identical(result, old @states)
 
   take @states
-}
-
-proof fn later_states_are_ignored<n>(
-  earlier: [[F64; n]],
-  a: [[F64; n]],
-  b: [[F64; n]],
-  count: Int,
-) {
-  require 0 <= count <= min(earlier.size, min(a.size, b.size)),
-    every k in 0..count { identical(a[k], b[k]) }
-  decreases count
-  claim every i in 0..n {
-    identical(method.largest_move(earlier, a, i, count), method.largest_move(earlier, b, i, count))
-  }
-
-  if count > 0 { later_states_are_ignored(earlier, a, b, count - 1) }
-}
-
-proof fn unchanged_states_have_not_moved<n>(earlier: [[F64; n]], states: [[F64; n]], count: Int) {
-  require 0 <= count <= min(earlier.size, states.size)
-  require every k in 0..count {
-    identical(states[k], earlier[k]) and method.is_finite(states[k])
-  }
-
-  decreases count
-  claim every i in 0..n {
-    identical(method.largest_move(earlier, states, i, count), 0.0)
-  }
-
-  if count > 0 {
-    unchanged_states_have_not_moved(earlier, states, count - 1)
-    prove every x in states[count - 1] { identical((x - x).abs(), 0.0) } by { no_move(x) }
-  }
-}
-
-proof fn no_move(x: F64) {
-  require x.is_finite()
-  claim identical((x - x).abs(), 0.0)
-
-  prove x - x == 0.0
 }

@@ -1,7 +1,118 @@
 // The method as a textbook would define it, with no thought for speed. None of this is built. The
 // claims on the engine say that it gives these answers, bit for bit.
 
-import ./plan { Grid, max_steps }
+part proofs/method
+
+import ./plan as plans { Grid, Plan, max_steps }
+
+// The accurate integrator's steps, the cheap integrator's, and the state at boundary 0.
+pub spec data Problem<n> { fine: Grid, coarse: Grid, start: [F64; n] }
+
+pub spec fn problem_of<n>(plan: Plan, start: [F64; n]) -> Problem<n> {
+  Problem { fine: plans.fine_grid(plan), coarse: plans.coarse_grid(plan), start }
+}
+
+// Where the accurate integrator is at a boundary, if it takes every step from the start, in order.
+pub spec fn Problem.serial_state<n>(
+  self,
+  boundary: Int,
+  rates: pure fn(F64, [F64; n]) -> [F64; n] uses nothing,
+) -> [F64; n] {
+  after_steps(@fine, 0, boundary * @fine.steps_per_slice, @start, rates)
+}
+
+// Whether this is the first boundary at which the serial run has a NaN or an infinity.
+pub spec fn Problem.first_blows_up_at<n>(
+  self,
+  boundary: Int,
+  rates: pure fn(F64, [F64; n]) -> [F64; n] uses nothing,
+) -> Bool {
+  0 <= boundary <= @fine.slices
+    and not is_finite(@serial_state(boundary, rates))
+    and every k in 0..boundary { is_finite(@serial_state(k, rates)) }
+}
+
+// Parareal's state at a boundary after a round, where round 0 is the forecast. There's none from
+// the first guess that isn't finite.
+pub spec fn Problem.guess<n>(
+  self,
+  round: Int,
+  boundary: Int,
+  rates: pure fn(F64, [F64; n]) -> [F64; n] uses nothing,
+) -> [F64; n]? {
+  opaque
+
+  decreases (round + 1, boundary)
+
+  if round < 0 or boundary < 0 { return none }
+  if boundary <= round { return @serial_state(boundary, rates) }
+
+  slice = boundary - 1
+  forecast = across(@coarse, slice, try @guess(round, slice, rates), rates)
+  state = if @guess(round - 1, slice, rates) is some(earlier) {
+    corrected(
+      across(@fine, slice, earlier, rates),
+      across(@coarse, slice, earlier, rates),
+      forecast,
+    )
+  } else {
+    forecast
+  }
+
+  if is_finite(state) { state } else { none }
+}
+
+// Whether these are all of a round's guesses, in order.
+pub spec fn Problem.is_estimate<n>(
+  self,
+  states: [[F64; n]],
+  round: Int,
+  rates: pure fn(F64, [F64; n]) -> [F64; n] uses nothing,
+) -> Bool {
+  states.size <= @fine.slices + 1
+    and every k in 0..=@fine.slices { identical(states.get(k), @guess(round, k, rates)) }
+}
+
+// A round's guesses at the first `count` boundaries.
+pub spec fn Problem.guesses<n>(
+  self,
+  round: Int,
+  count: Int,
+  rates: pure fn(F64, [F64; n]) -> [F64; n] uses nothing,
+) -> [[F64; n]] {
+  decreases count
+  claim result.size == max(count, 0)
+  claim every k in 0..count { identical(result[k], @guess(round, k, rates) else @start) }
+
+  if count <= 0 { return [] }
+  @guesses(round, count - 1, rates) + [@guess(round, count - 1, rates) else @start]
+}
+
+// How much a round changed the estimate. That's infinite unless it was whole before and after.
+pub spec fn Problem.change<n>(
+  self,
+  round: Int,
+  rates: pure fn(F64, [F64; n]) -> [F64; n] uses nothing,
+) -> F64 {
+  opaque
+
+  last = @fine.slices
+  if @guess(round - 1, last, rates) is none or @guess(round, last, rates) is none {
+    return F64.infinity()
+  }
+
+  change_between(@guesses(round - 1, last + 1, rates), @guesses(round, last + 1, rates), n)
+}
+
+// The state at the end of a slice, given the state at its start.
+pub spec fn across<n>(
+  grid: Grid,
+  slice: Int,
+  start: [F64; n],
+  rates: pure fn(F64, [F64; n]) -> [F64; n] uses nothing,
+) -> [F64; n] {
+  after_steps(grid, slice * grid.steps_per_slice, grid.steps_per_slice, start, rates)
+}
 
 // The state after `count` steps, the first of which is the grid's step number `first`.
 pub spec fn after_steps<n>(
@@ -57,25 +168,6 @@ pub spec fn weighted_sum<n>(k1: [F64; n], k2: [F64; n], k3: [F64; n], k4: [F64; 
   var sum = k1
   for i in 0..n { sum[i] = (k2[i] + k3[i]).mul_add(2.0, k1[i]) + k4[i] }
   sum
-}
-
-// Pausing between two steps changes nothing.
-pub proof fn steps_join<n>(
-  grid: Grid,
-  first: Int,
-  done: Int,
-  next: Int,
-  more: Int,
-  start: [F64; n],
-  rates: pure fn(F64, [F64; n]) -> [F64; n] uses nothing,
-) {
-  require done >= 0, more >= 0, next == first + done
-
-  about after_steps(grid, next, more, after_steps(grid, first, done, start, rates), rates)
-  claim identical(
-    after_steps(grid, next, more, after_steps(grid, first, done, start, rates), rates),
-    after_steps(grid, first, done + more, start, rates),
-  )
 }
 
 pub spec fn is_finite<n>(state: [F64; n]) -> Bool {

@@ -1,6 +1,8 @@
 // The classical fourth-order Runge-Kutta method. With a plan's short steps it's the accurate
 // integrator, and with its long ones the cheap integrator.
 
+part proofs/runge_kutta
+
 import ./method
 import ./plan { Grid, StepNumber, max_steps }
 
@@ -20,10 +22,7 @@ pub fn cross_slice<n>(
 ) -> [F64; n] {
   require slice < grid.slices
 
-  claim identical(
-    result,
-    method.after_steps(grid, slice * grid.steps_per_slice, grid.steps_per_slice, start, rates),
-  )
+  claim identical(result, method.across(grid, slice, start, rates))
 
   advance(grid, grid.steps_before(slice), grid.steps_per_slice, start, rates)
 }
@@ -78,14 +77,6 @@ inline fn run<n>(
   state
 }
 
-proof fn floats_add_exactly(first_step: StepNumber, steps: StepNumber) {
-  claim identical(F64(first_step) + F64(steps), F64(first_step + steps))
-
-  prove F64(first_step) + F64(steps) == F64(first_step + steps)
-
-  cases first_step + steps == 0
-}
-
 // The state after one step, whose number is given as a float.
 inline fn take_step<n>(
   grid: Grid,
@@ -135,18 +126,6 @@ pub fn advance_side_by_side<n, lanes>(
   }
 
   ends
-}
-
-// One lane's part of a joined state.
-spec fn lane_of<n, lanes>(joined: [F64], lane: Int) -> [F64; n] {
-  opaque
-
-  require joined.size == n * lanes, 0 <= lane < lanes
-  claim every i in 0..n { identical(result[i], joined[i * lanes + lane]) }
-
-  var state = [0.0; n]
-  for i in 0..n { state[i] = joined[i * lanes + lane] }
-  state
 }
 
 inline fn read_lane<n, lanes>(joined: [F64], lane: Size) -> [F64; n] {
@@ -217,23 +196,6 @@ simd fn run_joined<n, lanes>(
   joined
 }
 
-// Each lane has taken its own steps, from its own start.
-spec fn lanes_have_run<n, lanes>(
-  joined: [F64],
-  grid: Grid,
-  first_steps: [StepNumber; lanes],
-  steps: Int,
-  start: [F64; n * lanes],
-  rates: pure fn(F64, [F64; n]) -> [F64; n] uses nothing,
-) -> Bool {
-  joined.size == n * lanes and every lane in 0..lanes {
-    identical(
-      lane_of<n, lanes>(joined, lane),
-      method.after_steps(grid, first_steps[lane], steps, lane_of<n, lanes>(start, lane), rates),
-    )
-  }
-}
-
 inline fn take_joined_step<n, lanes>(
   grid: Grid,
   firsts: [F64; lanes],
@@ -248,9 +210,34 @@ inline fn take_joined_step<n, lanes>(
     )
   }
 
-  after_step(grid.step_size, joined, (part, stage) => {
+  next = after_step(grid.step_size, joined, (part, stage) => {
     joined_rates<n, lanes>(grid, firsts, step, part, stage, rates)
   })
+
+  // These steps follow each lane through the four stages, which makes the proof much quicker.
+  proof {
+    h = grid.step_size
+    k1 = joined_rates<n, lanes>(grid, firsts, step, 0.0, joined, rates)
+    k2 = joined_rates<n, lanes>(grid, firsts, step, 0.5, method.carried(joined, k1, h / 2.0), rates)
+    k3 = joined_rates<n, lanes>(grid, firsts, step, 0.5, method.carried(joined, k2, h / 2.0), rates)
+    k4 = joined_rates<n, lanes>(grid, firsts, step, 1.0, method.carried(joined, k3, h), rates)
+    prove identical(next, method.carried(joined, method.weighted_sum(k1, k2, k3, k4), h / 6.0))
+    prove every lane in 0..lanes {
+      identical(
+        lane_of<n, lanes>(next, lane),
+        method.after_step(grid, firsts[lane] + step, lane_of<n, lanes>(joined, lane), rates),
+      )
+    } by {
+      unfold method.after_step(grid, firsts[lane] + step, lane_of<n, lanes>(joined, lane), rates)
+      carried_by_lane<n, lanes>(joined, k1, h / 2.0)
+      carried_by_lane<n, lanes>(joined, k2, h / 2.0)
+      carried_by_lane<n, lanes>(joined, k3, h)
+      weighted_by_lane<n, lanes>(k1, k2, k3, k4)
+      carried_by_lane<n, lanes>(joined, method.weighted_sum(k1, k2, k3, k4), h / 6.0)
+    }
+  }
+
+  next
 }
 
 inline fn joined_rates<n, lanes>(
