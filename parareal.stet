@@ -2,10 +2,10 @@
 
 pub module
 
-import ./engine/bands as banding { Bands, schedule_for }
 import ./engine/estimate as estimates { Estimate, is_finite }
 import ./engine/method
 import ./engine/plan as plans
+import ./engine/rounds
 import ./engine/runge_kutta
 import ./models/star
 
@@ -62,9 +62,7 @@ pub fn integrate<n>(
   claim if succeeds and result is :converged(history) | :stopped_early(history) {
     problem.is_estimate(history.states, history.rounds, rates)
       and identical(history.last_change, problem.change(history.rounds, rates))
-      and every round in 0..history.rounds {
-        not (problem.change(round, rates) < options.tolerance)
-      }
+      and problem.is_unconverged_before(history.rounds, options.tolerance, rates)
   }
 
   claim if succeeds and result is :converged(history) | :stopped_early(history) {
@@ -75,7 +73,7 @@ pub fn integrate<n>(
   claim if fails NotFinite { boundary } {
     problem.first_blows_up_at(boundary, rates)
       and boundary <= (options.max_rounds else plan.slices)
-      and every round in 0..boundary { not (problem.change(round, rates) < options.tolerance) }
+      and problem.is_unconverged_before(boundary, options.tolerance, rates)
   }
 
   claim if succeeds and result is :converged(history) {
@@ -98,45 +96,18 @@ pub fn integrate<n>(
   }
 
   round_limit = min(plan.slices, options.max_rounds else plan.slices)
-  var estimate = Estimate.new(plan.slices, start)
-  var bands = Bands.new(plan, start, schedule_for<n>(plan, options.may_group_slices))
-  bands.sweep(edit estimate, is_last: round_limit == 0, rates)
-
-  var change = F64.infinity()
-  while estimate.rounds < round_limit and not (change < options.tolerance) {
-    invariant identical(bands.problem, problem)
-    invariant estimate.slices == plan.slices and estimate.rounds <= round_limit
-    invariant estimate.follows(problem, rates) and estimate.is_swept_to(plan.slices)
-    invariant estimate.rounds == round_limit or bands.are_ready_to_rerun(estimate.rounds, rates)
-    invariant identical(change, problem.change(estimate.rounds, rates))
-    invariant every round in 0..estimate.rounds {
-      not (problem.change(round, rates) < options.tolerance)
-    }
-
-    decreases round_limit - estimate.rounds
-
-    proof estimates.swept_is_estimate(estimate, problem, rates)
-    estimate.settle(bands.rerun(rates))
-    bands.sweep(edit estimate, is_last: estimate.rounds == round_limit, rates)
-    change = estimate.change()
-    proof estimates.swept_is_estimate(estimate, problem, rates)
-    proof method.change_of_estimates(
-      problem, estimate.rounds, estimate.earlier, estimate.states, rates,
-    )
-  }
-
-  proof estimates.swept_is_estimate(estimate, problem, rates)
-
+  (estimate, change) =
+    rounds.run(plan, start, rates, options.tolerance, round_limit, options.may_group_slices)
   has_converged = change < options.tolerance or estimate.rounds == plan.slices
   history = history_of(plan, estimate, change)
   if has_converged { :converged(history) } else { :stopped_early(history) }
 }
 
 fn history_of<n>(plan: Plan, take estimate: Estimate<n>, last_change: F64) -> History<n> {
-  rounds = estimate.rounds
+  round_count = estimate.rounds
   states = estimate.into_states()
   times = List.filled_by(states.size, boundary => plan.boundary_time(boundary))
-  History { times, states, rounds, last_change }
+  History { times, states, rounds: round_count, last_change }
 }
 
 // Runs the accurate integrator alone, on one core, and returns the state at each boundary.

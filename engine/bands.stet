@@ -89,7 +89,7 @@ fn Band.reset<n>(edit self, place: Size, rounds: Size, slices: Size) {
 
 // Runs the accurate integrator as far as the sweep needs in order to begin, and returns where it
 // ends the first open slice. Each band holds back a lead for every band that's swept before it.
-pub fn Bands.rerun<n>(
+internal fn Bands.rerun<n>(
   edit self,
   rates: pure fn(F64, [F64; n]) -> [F64; n] uses nothing,
 ) -> [F64; n] {
@@ -109,7 +109,7 @@ pub fn Bands.rerun<n>(
 
 // Sweeps the estimate to its end. Unless this is known to be the last sweep, it also begins the
 // next round, on the cores that would have been idle.
-pub fn Bands.sweep<n>(
+internal fn Bands.sweep<n>(
   edit self,
   edit estimate: Estimate<n>,
   is_last: Bool,

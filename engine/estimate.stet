@@ -207,7 +207,7 @@ fn shifted<n>(accurate_end: [F64; n], old_forecast: [F64; n], forecast: [F64; n]
 
 // The round's largest change in any component at any boundary, as a fraction of that component's
 // largest size. It's infinite if the estimate stopped short, before the round or after it.
-pub fn Estimate.change<n>(self) -> F64 {
+internal fn Estimate.change<n>(self) -> F64 {
   proved require @is_swept_to(@slices)
   claim identical(
     result,

@@ -104,6 +104,16 @@ pub spec fn Problem.change<n>(
   change_between(@guesses(round - 1, last + 1, rates), @guesses(round, last + 1, rates), n)
 }
 
+// Whether no round before this one had a change below the tolerance.
+pub spec fn Problem.is_unconverged_before<n>(
+  self,
+  round: Int,
+  tolerance: F64,
+  rates: pure fn(F64, [F64; n]) -> [F64; n] uses nothing,
+) -> Bool {
+  every earlier in 0..round { not (@change(earlier, rates) < tolerance) }
+}
+
 // The state at the end of a slice, given the state at its start.
 pub spec fn across<n>(
   grid: Grid,
@@ -171,6 +181,8 @@ pub spec fn weighted_sum<n>(k1: [F64; n], k2: [F64; n], k3: [F64; n], k4: [F64; 
 }
 
 pub spec fn is_finite<n>(state: [F64; n]) -> Bool {
+  opaque
+
   every x in state { x.is_finite() }
 }
 

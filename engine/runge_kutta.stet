@@ -29,7 +29,7 @@ pub fn cross_slice<n>(
 
 // Returns the state after some steps, the first of which is the grid's step number `first_step`.
 // Taking them in several calls gives the same bits as taking them in one.
-pub fn advance<n>(
+internal fn advance<n>(
   grid: Grid,
   first_step: StepNumber,
   steps: Size,
@@ -91,7 +91,7 @@ inline fn take_step<n>(
 
 // Does what `advance` does for several states at once, and gives the same bits. They're laid out as
 // one long state, in which each component fills a vector or two.
-pub fn advance_side_by_side<n, lanes>(
+internal fn advance_side_by_side<n, lanes>(
   grid: Grid,
   first_steps: [StepNumber; lanes],
   steps: Size,
