@@ -2,6 +2,8 @@
 
 pub module
 
+must only panic explicitly
+
 import ./engine/estimate as estimates { Estimate, is_finite }
 import ./engine/method
 import ./engine/plan as plans
@@ -104,6 +106,8 @@ pub fn integrate<n>(
 }
 
 fn history_of<n>(plan: Plan, take estimate: Estimate<n>, last_change: F64) -> History<n> {
+  require estimate.slices == plan.slices
+
   round_count = estimate.rounds
   states = estimate.into_states()
   times = List.filled_by(states.size, boundary => plan.boundary_time(boundary))

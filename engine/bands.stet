@@ -27,7 +27,7 @@ type Band<n> {
   end_slice: Size = 0,
   steps_done: Size = 0,
   states: List<[F64; n]> = [],
-}
+} where first_slice + states.size <= end_slice
 
 // How the work is arranged, which never changes the answer.
 pub data Schedule { lead: Size, may_group: Bool }
@@ -45,20 +45,22 @@ pub fn schedule_for<n>(plan: Plan, may_group: Bool) -> Schedule {
 }
 
 pub type Bands<n> {
-  fine: Grid,
+  pub readonly fine: Grid,
   coarse: Grid,
   schedule: Schedule,
   bands: [Band<n>; band_count],
   pub readonly problem: ProofOnly<Problem<n>>,
 }
+  where coarse.slices == fine.slices,
+    schedule.lead * (band_count - 1) <= fine.steps_per_slice,
+    bands.all(band => band.end_slice <= fine.slices)
   claim identical(@fine, @problem.fine) and identical(@coarse, @problem.coarse)
-  claim @coarse.slices == @fine.slices
-  claim @schedule.lead * (band_count - 1) <= @fine.steps_per_slice
 
 // Bands that have no states yet, so that their first sweep makes the forecast.
 pub fn Bands.new<n>(plan: Plan, _start: [F64; n], schedule: Schedule) -> Bands<n> {
   require schedule.lead <= plan.fine_steps_per_slice / (band_count - 1)
 
+  claim result.fine.slices == plan.slices
   claim identical(result.problem, method.problem_of(plan, _start)) and result.are_new()
 
   var bands = [Band<n> {}; band_count]
@@ -79,7 +81,8 @@ pub fn Bands.new<n>(plan: Plan, _start: [F64; n], schedule: Schedule) -> Bands<n
 fn Band.reset<n>(edit self, place: Size, rounds: Size, slices: Size) {
   require place < band_count, rounds <= slices
 
-  claim @has_share(place, rounds, slices) and @steps_done == 0 and @states.size == 0
+  claim @end_slice <= slices and @steps_done == 0 and @states.size == 0
+  claim @has_share(place, rounds, slices)
 
   @first_slice = rounds + ((slices - rounds) * place).ceil_div(band_count)
   @end_slice = rounds + ((slices - rounds) * (place + 1)).ceil_div(band_count)
@@ -100,11 +103,22 @@ internal fn Bands.rerun<n>(
 
   var steps: [Size; band_count] = [0; band_count]
   for place, band in @bands {
-    steps[place] = @fine.steps_per_slice - band.steps_done - place * @schedule.lead
+    invariant every k in 0..place {
+      @bands[k].steps_done + steps[k] + k * @schedule.lead == @fine.steps_per_slice
+    }
+
+    held_back = place * @schedule.lead
+    steps[place] = Size.of(@fine.steps_per_slice - band.steps_done - held_back) else out_of_step()
   }
 
+  // The first open slice began at the serial run's state.
+  prove identical(
+    @problem.guess(round - 1, round - 1, rates),
+    @problem.serial_state(round - 1, rates),
+  )
   @advance(steps, rates)
-  @bands[0].states[0]
+  prove every band in @bands { band.reruns(@problem, round - 1, rates) }
+  @bands[0].states.first() else out_of_step()
 }
 
 // Sweeps the estimate to its end. Unless this is known to be the last sweep, it also begins the
@@ -115,6 +129,8 @@ internal fn Bands.sweep<n>(
   is_last: Bool,
   rates: pure fn(F64, [F64; n]) -> [F64; n] uses nothing,
 ) {
+  require estimate.slices == @fine.slices
+
   proved require @are_ready_to_sweep(estimate.rounds, rates)
   proved require estimate.follows(@problem, rates), estimate.next_slice == estimate.rounds
   claim identical(@problem, old @problem)
@@ -153,10 +169,11 @@ fn Band.begin<n>(
   problem: ProofOnly<Problem<n>>,
   rates: pure fn(F64, [F64; n]) -> [F64; n] uses nothing,
 ) {
-  proved require @first_slice <= @end_slice <= estimate.slices, @states.size == 0, @steps_done == 0
+  require @states.size == 0
+
+  proved require @end_slice <= estimate.slices, @steps_done == 0
   proved require estimate.follows(problem, rates), estimate.is_swept_to(@end_slice - 1)
   claim @first_slice == old @first_slice and @end_slice == old @end_slice and @steps_done == 0
-  claim @first_slice + @states.size <= @end_slice
   claim @reruns(problem, estimate.rounds, rates)
 
   proof if estimate.next_slice == estimate.states.size {
@@ -208,7 +225,6 @@ fn Bands.advance<n>(
 ) {
   proved require every place, band in @bands {
     band.steps_done + steps[place] <= @fine.steps_per_slice
-      and band.first_slice + band.states.size <= @fine.slices
   }
 
   claim identical(self, Bands { ..old self, bands: @bands })
@@ -228,11 +244,21 @@ fn Band.advance<n>(
   may_group: Bool,
   rates: pure fn(F64, [F64; n]) -> [F64; n] uses nothing,
 ) {
-  require @steps_done + steps <= grid.steps_per_slice, @first_slice + @states.size <= grid.slices
+  require @end_slice <= grid.slices
 
+  proved require @steps_done + steps <= grid.steps_per_slice
   claim @has_advanced(old self, grid, steps, rates)
 
+  if @steps_done + steps > grid.steps_per_slice { out_of_step() }
   stretch = Stretch { grid, first_slice: @first_slice, steps_done: @steps_done, steps }
   rerun.advance_slices(stretch, edit @states, may_group, rates)
   @steps_done += steps
+}
+
+// This is proved never to be called. A user's build doesn't repeat that proof, so it keeps the
+// tests.
+fn out_of_step() -> never {
+  proved require false
+
+  panic("the bands are out of step with the sweep")
 }

@@ -36,9 +36,7 @@ pub type Estimate<n> {
   was_whole: Bool,
   // The states that this round began with. The forecast began with none.
   pub readonly earlier: ProofOnly<List<[F64; n]>>,
-}
-  claim @rounds < @states.size <= @slices + 1
-  claim @rounds <= @next_slice <= min(@slices, @states.size)
+} where rounds < states.size <= slices + 1, rounds <= next_slice <= min(slices, states.size)
   claim every state in @states { method.is_finite(state) }
   claim @earlier.size <= @slices + 1 and @was_whole == (@earlier.size > @slices)
   // Unless the sweep has stopped short, the states ahead of it are the earlier ones, and it has
@@ -239,6 +237,7 @@ internal fn Estimate.change<n>(self) -> F64 {
 
 // Gives up the states without copying them, and frees the rest.
 pub fn Estimate.into_states<n>(take self) -> List<[F64; n]> {
+  claim result.size == old @states.size
   claim identical(result, old @states)
 
   take @states

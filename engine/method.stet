@@ -149,11 +149,16 @@ pub spec fn after_step<n>(
   opaque
 
   h = grid.step_size
-  k1 = rates(grid.time_after(number + 0.0), state)
-  k2 = rates(grid.time_after(number + 0.5), carried(state, k1, h / 2.0))
-  k3 = rates(grid.time_after(number + 0.5), carried(state, k2, h / 2.0))
-  k4 = rates(grid.time_after(number + 1.0), carried(state, k3, h))
+  k1 = rates(time_after(grid, number + 0.0), state)
+  k2 = rates(time_after(grid, number + 0.5), carried(state, k1, h / 2.0))
+  k3 = rates(time_after(grid, number + 0.5), carried(state, k2, h / 2.0))
+  k4 = rates(time_after(grid, number + 1.0), carried(state, k3, h))
   carried(state, weighted_sum(k1, k2, k3, k4), h / 6.0)
+}
+
+// start time + steps * step size
+pub spec fn time_after(grid: Grid, steps: F64) -> F64 {
+  steps.mul_add(grid.step_size, grid.start_time)
 }
 
 // state + rates * duration

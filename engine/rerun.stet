@@ -114,6 +114,14 @@ fn advance_in_groups<n, lanes>(
 
     invariant every i in bounds[k]..states.size { identical(states[i], (old states)[i]) }
 
+    fits = 0 <= k < bounds.size
+      and group.size >= lanes
+      and stretch.first_slice + bounds[k] + group.size <= stretch.grid.slices
+
+    // The test below stays, since a user's build doesn't repeat this proof.
+    prove fits
+    if not fits { panic("a group doesn't match its bounds") }
+
     part = Stretch { ..stretch, first_slice: stretch.first_slice + bounds[k] }
     advance_group<n, lanes>(part, edit group, rates)
   })

@@ -61,7 +61,7 @@ spec fn share_start(place: Int, rounds: Int, slices: Int) -> Int {
 spec fn Band.has_share<n>(self, place: Int, rounds: Int, slices: Int) -> Bool {
   @first_slice == share_start(place, rounds, slices)
     and @end_slice == share_start(place + 1, rounds, slices)
-    and @first_slice + @states.size <= @end_slice <= slices
+    and @end_slice <= slices
 }
 
 // The band has a state for each of its slices that had a guess after this round. It's where that

@@ -1,0 +1,28 @@
+#!/bin/sh
+# A program that adds the package is told of no unproved guard, and of no loop that may not end. Nor
+# does it have to prove any of the package's claims for its own model.
+set -e
+package=$PWD
+folder=$(mktemp -d)
+trap 'rm -rf "$folder"' EXIT
+stet new "$folder/user" tool empty > /dev/null
+cd "$folder/user"
+
+stet add "$package" stars/parareal > added.txt 2>&1
+cat added.txt
+grep -qF '`stars/parareal` has 2 calls of `panic`. ' added.txt
+
+# The package's own programs have no model of this size.
+cat > src/main.stet <<'END'
+import stars/parareal { Plan }
+
+fn main() {
+  outcome = parareal.integrate(Plan.new(0.0, 1.0, 100, 100, 2), [1.0; 7], (_, state) => state)
+  Console.print("{outcome is :converged(_)}")
+}
+END
+
+stet prove > proved.txt 2>&1
+cat proved.txt
+if grep -q claim proved.txt; then exit 1; fi
+test "$(stet run)" = true
