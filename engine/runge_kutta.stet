@@ -264,8 +264,18 @@ inline fn joined_rates<n, lanes>(
       )
     }
 
-    time = grid.time_after(firsts[lane] + step + part)
-    write_lane<n, lanes>(edit joined, lane, rates(time, read_lane<n, lanes>(stage, lane)))
+    // With `read_lane` and `write_lane` here, some models of 4 or 6 components take twice as long.
+    var state = [0.0; n]
+    for i in 0..n { state[i] = stage[i * lanes + lane] }
+    prove identical(state, lane_of<n, lanes>(stage, lane))
+
+    spec before = joined
+    lane_rates = rates(grid.time_after(firsts[lane] + step + part), state)
+    for i in 0..n { joined[i * lanes + lane] = lane_rates[i] }
+    prove identical(lane_of<n, lanes>(joined, lane), lane_rates)
+    prove every done in 0..lane {
+      identical(lane_of<n, lanes>(joined, done), lane_of<n, lanes>(before, done))
+    }
   }
 
   joined
