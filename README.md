@@ -75,17 +75,31 @@ Each core runs several slices at once in vector lanes, and the other cores keep 
 - **Write the model in plain arithmetic,** over arrays and loops of fixed size. Lanes gain little or nothing if it calls `pow`, indexes a List, or loops over every pair of many components. For such a model, set `may_group_slices: false`, above all if you have fewer than 32 slices for each core.
 
 ## What's proved, and what's tested
-Proved, for calls that return, with the state sizes and the models that this project's own programs use:
-- A run is `:converged` only if its reported change is below the tolerance or it reports every round, and it then has every boundary. It's `:stopped_early` only if it reached `max_rounds` with neither. It never reports more rounds than were allowed. Measuring the change is only tested.
-- A history from `integrate` begins with your start, and holds no state with a NaN or an infinity.
-- Beginning a round counts it, and settles one more state at exactly the accurate end that it was given. Neither that nor the sweep changes a settled state. That this end is the serial run's, and that the sweep corrects the later states, are only tested.
+engine/method.stet defines parareal and Runge-Kutta plainly, with no threads, lanes or overlap. The claims on `integrate` say that the tuned code gives its answers, bit for bit.
+
+Proved for any model with 1, 3, 6, 16 or 25 components, which covers each way of taking steps, and for every plan, start and option. These are about calls that return or fail:
+- After k rounds, the first k slices end exactly where the serial run's do, which takes each accurate step once, in order. So running every round reproduces it.
+- Every state, and the last change, is the method's after the number of rounds that's reported. They don't depend on how the work was arranged.
+- A run stops at the first round whose change is below the tolerance. Such a change hides no larger move, in any component at any boundary.
+- A run is `:converged` only if its change is below the tolerance or it ran every round, and it then has every boundary. It's `:stopped_early` only if it reached `max_rounds` with neither. It never reports more rounds than were allowed.
+- A history begins with your start, has the plan's `boundary_time` for each state, and holds no state with a NaN or an infinity.
+- `integrate` fails only if the serial run isn't finite, and only if its rounds get that far. Both name the first such boundary. So a forecast that blows up is never a failure.
+- `Plan.new` refuses just the plans that its errors describe.
+
+The package's loops are proved to end, and its indexes and sums to be in range. `stet add` reports two calls of `panic`, which are proved never to be reached. Your own model may still panic or never return, and memory may run out.
+
+Where the proofs stop:
+- A model of another size runs the same code, but isn't proved unless you add it to proved.stet. Your own build doesn't repeat the proofs.
+- They assume that the standard library's parallel loops give a plain loop's result, and that the compiler is right.
+- They treat all NaNs as one, and say nothing of time, memory or accuracy.
+- The method takes its step sizes from the same code as the package, so that those fill the plan is only tested.
 
 Only tested:
-- After k rounds, the first k slices match the serial run bit for bit, so running every round reproduces it.
-- Outcomes have the same bits as a plain parareal's, which takes one slice and one round at a time (tests/plain.tests).
-- Results have the same bits on 1, 2, 3, 4, 7 and 16 threads (test/threads.sh), in or out of vector lanes, and however far sweeps overlap reruns.
+- The steps and boundaries are evenly spaced, from exactly the plan's start to its end. The model is never asked about a time outside them, even in a round that's begun and then dropped (tests/time_range.tests).
+- A built program's results have the same bits on 1, 2, 3, 4, 7 and 16 threads (test/threads.sh), and with real vector instructions (test/bench.sh).
+- Outcomes have the same bits as a second plain parareal's, which is run and shares nothing with engine/method.stet (tests/plain.tests).
 - The integrator agrees with the textbook's and with exact solutions. The star has its predicted period and amplitude.
-- A forecast that blows up still leads to the serial answer.
-- The demo's 50 million steps converge in at most 6 rounds to the serial history (test/demo.sh). Its memory was measured by hand, at under 2 MB.
+- 200 times the steps take no more memory, to within half a megabyte (test/memory.sh).
+- The demo's 50 million steps converge in at most 6 rounds to the serial history, within a minute (test/demo.sh).
 
-Checked at run time: a plan's numbers, and that a tolerance isn't negative or NaN, which panics.
+Checked at run time: that a tolerance isn't negative or NaN, and that `boundary_time` is given one of the plan's boundaries. Each panics otherwise.
