@@ -78,20 +78,22 @@ proof fn change_bounds_each<n>(earlier: [[F64; n]], states: [[F64; n]], componen
 
 // A generic function is proved for any model with 1, 3 or 16 components. These add the other ways
 // of taking steps: eight joined lanes, and a model that's too large for lanes.
-pub fn integrate_6(
+pub fn run_6_components(
   plan: Plan,
   start: [F64; 6],
   rates: pure fn(F64, [F64; 6]) -> [F64; 6] uses nothing,
   options: Options,
 ) -> Outcome<6> fails NotFinite {
+  _ = parareal.integrate_serially(plan, start, rates)
   parareal.integrate(plan, start, rates, options)
 }
 
-pub fn integrate_25(
+pub fn run_25_components(
   plan: Plan,
   start: [F64; 25],
   rates: pure fn(F64, [F64; 25]) -> [F64; 25] uses nothing,
   options: Options,
 ) -> Outcome<25> fails NotFinite {
+  _ = parareal.integrate_serially(plan, start, rates)
   parareal.integrate(plan, start, rates, options)
 }
