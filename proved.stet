@@ -52,10 +52,7 @@ proof fn largest_bounds_each<n>(earlier: [[F64; n]], states: [[F64; n]], i: Int,
     0.0 <= (states[k][i] - earlier[k][i]).abs() <= method.largest_move(earlier, states, i, count)
   }
 
-  if count > 0 {
-    largest_bounds_each(earlier, states, i, count - 1)
-    prove states[count - 1][i].is_finite() and earlier[count - 1][i].is_finite()
-  }
+  if count > 0 { largest_bounds_each(earlier, states, i, count - 1) }
 }
 
 proof fn change_bounds_each<n>(earlier: [[F64; n]], states: [[F64; n]], components: Int) {

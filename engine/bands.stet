@@ -56,7 +56,8 @@ pub type Bands<n> {
     bands.all(band => band.end_slice <= fine.slices)
   claim identical(@fine, @problem.fine) and identical(@coarse, @problem.coarse)
 
-// Bands that have no states yet, so that their first sweep makes the forecast.
+// Bands that have no states yet, so that their first sweep makes the forecast. Only proofs read the
+// start.
 pub fn Bands.new<n>(plan: Plan, _start: [F64; n], schedule: Schedule) -> Bands<n> {
   require schedule.lead <= plan.fine_steps_per_slice / (band_count - 1)
 
@@ -103,10 +104,6 @@ internal fn Bands.rerun<n>(
 
   var steps: [Size; band_count] = [0; band_count]
   for place, band in @bands {
-    invariant every k in 0..place {
-      @bands[k].steps_done + steps[k] + k * @schedule.lead == @fine.steps_per_slice
-    }
-
     held_back = place * @schedule.lead
     steps[place] = Size.of(@fine.steps_per_slice - band.steps_done - held_back) else out_of_step()
   }
@@ -140,8 +137,6 @@ internal fn Bands.sweep<n>(
 
   (coarse, lead, problem) = (@coarse, @schedule.lead, @problem)
   for place in 0..band_count {
-    invariant estimate.slices == old estimate.slices and estimate.rounds == old estimate.rounds
-    invariant identical(@problem, problem) and estimate.follows(problem, rates)
     invariant estimate.is_swept_to(share_start(place, max(estimate.rounds - 1, 0), estimate.slices))
     invariant @are_at(estimate.rounds, place, is_last, rates) and @schedule.lead == lead
 
@@ -201,7 +196,6 @@ fn Band.correct<n>(
   claim estimate.follows(problem, rates) and estimate.is_swept_to(@end_slice)
 
   while estimate.next_slice < min(@end_slice, estimate.states.size) {
-    invariant estimate.slices == old estimate.slices and estimate.rounds == old estimate.rounds
     invariant estimate.follows(problem, rates) and estimate.is_swept_to(@first_slice)
     decreases @end_slice - estimate.next_slice
 
@@ -211,9 +205,7 @@ fn Band.correct<n>(
     prove identical(
       estimate.states.get(slice + 1),
       problem.guess(estimate.rounds, slice + 1, rates),
-    ) by {
-      unfold problem.guess(estimate.rounds, slice + 1, rates)
-    }
+    )
   }
 }
 

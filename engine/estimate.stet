@@ -160,9 +160,6 @@ pub inline fn Estimate.sweep_slice<n>(edit self, forecast: [F64; n], accurate_en
   @next_slice += 1
   if is_finite(guess) {
     move_boundary(edit @states, edit @moved, @next_slice, guess)
-    proof if @was_whole {
-      later_states_are_ignored(@earlier, old @states, @states, @next_slice)
-    }
   } else {
     @states.truncate(@next_slice)
   }

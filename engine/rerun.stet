@@ -107,6 +107,7 @@ fn advance_in_groups<n, lanes>(
 
   bounds = group_bounds<lanes>(states.size)
   parallel.parts(edit states, bounds, (k, edit group) => {
+    // The earlier groups are done, and the rest are untouched.
     invariant states.size == old states.size
     invariant every i in 0..bounds[k] {
       identical(states[i], stretch.after_steps(i, stretch.steps, (old states)[i], rates))
@@ -153,18 +154,10 @@ fn advance_group<n, lanes>(
   piece = if states.size > lanes { stretch.steps / lanes } else { 0 }
   if piece > 0 { go_round<n, lanes>(stretch, piece, edit states, rates) }
 
-  spec paused = states
   done = piece * lanes
   rest = Stretch { ..stretch, steps_done: stretch.steps_done + done, steps: stretch.steps - done }
   take_turns<n, lanes>(rest, 0, edit states, rates)
   for offset in lanes..states.size {
-    invariant states.size == paused.size
-    invariant every k in 0..offset {
-      identical(states[k], rest.after_steps(k, rest.steps, paused[k], rates))
-    }
-
-    invariant every k in offset..states.size { identical(states[k], paused[k]) }
-
     states[offset] = advance_alone(rest, offset, states[offset], rates)
   }
 }
@@ -184,7 +177,6 @@ fn go_round<n, lanes>(
 
   var laps: Size = 0, next: Size = 0
   for pass in 0..states.size {
-    invariant states.size == old states.size
     invariant next < states.size and laps * states.size + next == pass * lanes
     invariant pass == states.size or laps + (if next + lanes > states.size { 1 } else { 0 }) < lanes
     invariant every k in 0..states.size {

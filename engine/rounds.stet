@@ -48,7 +48,6 @@ pub fn run<n>(
   var change = F64.infinity()
   while estimate.rounds < round_limit and not (change < tolerance) {
     invariant estimate.slices == plan.slices and estimate.rounds <= round_limit
-    invariant identical(bands.problem, problem)
     invariant estimate.rounds == round_limit or bands.are_ready_to_rerun(estimate.rounds, rates)
     invariant estimate.follows(problem, rates) and estimate.is_swept_to(plan.slices)
     invariant problem.is_estimate(estimate.states, estimate.rounds, rates)

@@ -68,6 +68,7 @@ inline fn run<n>(
 
   var state = start
   for step in 0..steps {
+    // A step's number is the same float wherever the run began, since these sums don't round.
     invariant identical(state, method.after_steps(grid, first_step, step, start, rates))
 
     proof floats_add_exactly(first_step, step)
@@ -119,11 +120,7 @@ internal fn advance_side_by_side<n, lanes>(
   }
 
   var ends = starts
-  for lane in 0..lanes {
-    invariant every done in 0..lane { identical(ends[done], lane_of<n, lanes>(joined_end, done)) }
-
-    ends[lane] = read_lane<n, lanes>(joined_end, lane)
-  }
+  for lane in 0..lanes { ends[lane] = read_lane<n, lanes>(joined_end, lane) }
 
   ends
 }
@@ -174,8 +171,6 @@ simd fn run_joined<n, lanes>(
   firsts = as_floats(first_steps)
   var joined = start
   for step in 0..steps {
-    invariant lanes_have_run<n, lanes>(joined, grid, first_steps, step, start, rates)
-
     spec before = joined
     joined = take_joined_step<n, lanes>(grid, firsts, F64(step), joined, rates)
     prove every lane in 0..lanes {
@@ -267,7 +262,6 @@ inline fn joined_rates<n, lanes>(
     // With `read_lane` and `write_lane` here, some models of 4 or 6 components take twice as long.
     var state = [0.0; n]
     for i in 0..n { state[i] = stage[i * lanes + lane] }
-    prove identical(state, lane_of<n, lanes>(stage, lane))
 
     spec before = joined
     lane_rates = rates(grid.time_after(firsts[lane] + step + part), state)
@@ -299,10 +293,7 @@ fn run_lane_by_lane<n, lanes>(
   // An array would be split among far more registers than there are, and copied at every step.
   var joined = copy start[..]
   for step in 0..steps {
-    invariant lanes_have_run<n, lanes>(joined, grid, first_steps, step, start, rates)
-
     for lane in 0..lanes {
-      invariant joined.size == n * lanes
       invariant every other in 0..lanes {
         identical(
           lane_of<n, lanes>(joined, other),

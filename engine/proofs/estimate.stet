@@ -35,26 +35,6 @@ pub proof fn swept_is_estimate<n>(
   claim every k in 0..=estimate.rounds {
     identical(estimate.states[k], problem.serial_state(k, rates))
   }
-
-  if estimate.next_slice == estimate.states.size {
-    method.guesses_stop(problem, estimate.rounds, estimate.next_slice, estimate.slices, rates)
-  }
-}
-
-proof fn later_states_are_ignored<n>(
-  earlier: [[F64; n]],
-  a: [[F64; n]],
-  b: [[F64; n]],
-  count: Int,
-) {
-  require 0 <= count <= min(earlier.size, min(a.size, b.size)),
-    every k in 0..count { identical(a[k], b[k]) }
-  decreases count
-  claim every i in 0..n {
-    identical(method.largest_move(earlier, a, i, count), method.largest_move(earlier, b, i, count))
-  }
-
-  if count > 0 { later_states_are_ignored(earlier, a, b, count - 1) }
 }
 
 proof fn unchanged_states_have_not_moved<n>(earlier: [[F64; n]], states: [[F64; n]], count: Int) {
@@ -70,13 +50,6 @@ proof fn unchanged_states_have_not_moved<n>(earlier: [[F64; n]], states: [[F64; 
 
   if count > 0 {
     unchanged_states_have_not_moved(earlier, states, count - 1)
-    prove every x in states[count - 1] { identical((x - x).abs(), 0.0) } by { no_move(x) }
+    prove every x in states[count - 1] { identical((x - x).abs(), 0.0) }
   }
-}
-
-proof fn no_move(x: F64) {
-  require x.is_finite()
-  claim identical((x - x).abs(), 0.0)
-
-  prove x - x == 0.0
 }

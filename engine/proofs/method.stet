@@ -52,9 +52,4 @@ pub proof fn change_of_estimates<n>(
       F64.infinity()
     },
   )
-
-  if min(earlier.size, states.size) > problem.fine.slices {
-    prove identical(earlier, problem.guesses(round - 1, problem.fine.slices + 1, rates))
-    prove identical(states, problem.guesses(round, problem.fine.slices + 1, rates))
-  }
 }

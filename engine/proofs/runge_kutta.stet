@@ -35,8 +35,6 @@ proof fn floats_add_exactly(first_step: StepNumber, steps: StepNumber) {
   claim identical(F64(first_step) + F64(steps), F64(first_step + steps))
 
   prove F64(first_step) + F64(steps) == F64(first_step + steps)
-
-  cases first_step + steps == 0
 }
 
 // A step's arithmetic never mixes two lanes.
