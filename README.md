@@ -80,7 +80,7 @@ engine/method.stet defines parareal and Runge-Kutta plainly, with no threads, la
 Proved for any model with 1, 3, 6, 16 or 25 components, which covers each way of taking steps, and for every plan, start and option. These are about calls that return or fail:
 - After k rounds, the first k slices end exactly where the serial run's do, which takes each accurate step once, in order. So running every round reproduces it.
 - Every state, and the last change, is the method's after the number of rounds that's reported. They don't depend on how the work was arranged.
-- A run stops at the first round whose change is below the tolerance. Such a change hides no larger move, in any component at any boundary.
+- A run stops at the first round whose change is below the tolerance. Such a change hides no larger move, in any component at any boundary (that's proved for 1, 3 and 16 components).
 - A run is `:converged` only if its change is below the tolerance or it ran every round, and it then has every boundary. It's `:stopped_early` only if it reached `max_rounds` with neither. It never reports more rounds than were allowed.
 - A history begins with your start, has the plan's `boundary_time` for each state, and holds no state with a NaN or an infinity.
 - `integrate` fails only if the serial run isn't finite, and only if its rounds get that far. Both name the first such boundary. So a forecast that blows up is never a failure.
@@ -97,7 +97,7 @@ Where the proofs stop:
 Only tested:
 - The steps and boundaries are evenly spaced, from exactly the plan's start to its end. The model is never asked about a time outside them, even in a round that's begun and then dropped (tests/time_range.tests).
 - A built program's results have the same bits on 1, 2, 3, 4, 7 and 16 threads (test/threads.sh), and with real vector instructions (test/bench.sh).
-- Outcomes have the same bits as a second plain parareal's, which is run and shares nothing with engine/method.stet (tests/plain.tests).
+- Outcomes have the same bits as a second plain parareal's, which is written apart from engine/method.stet, and is really run (tests/plain.tests).
 - The integrator agrees with the textbook's and with exact solutions. The star has its predicted period and amplitude.
 - 200 times the steps take no more memory, to within half a megabyte (test/memory.sh).
 - The demo's 50 million steps converge in at most 6 rounds to the serial history, within a minute (test/demo.sh).
