@@ -136,6 +136,23 @@ test "a forecast that collapses the star still leads to the serial history" {
   expect outcome is :converged(history) and bits(history.states) == bits(serial)
 }
 
+// A star that's braked for a moment, far too hard for the coarse steps to follow.
+fn braked_star(time: F64, state: [F64; 3]) -> [F64; 3] {
+  Star { friction: if 351.0 < time < 354.0 { 3000.0 } else { 1.0 } }.rates(state)
+}
+
+test "a star with one violent moment converges in few rounds" {
+  plan = Plan.new(0.0, 400.0, 64, 1000, 32)
+  forecast = integrate(plan, Star.nudged(0.05), braked_star, Options { max_rounds: 0 })
+  expect forecast.history().states.size == 57
+
+  outcome = integrate(plan, Star.nudged(0.05), braked_star, Options { max_rounds: 20 })
+  expect outcome is :converged(history) and history.rounds <= 6
+
+  serial = integrate_serially(plan, Star.nudged(0.05), braked_star)
+  expect largest_gap(outcome.history().states, serial) < 1e-9
+}
+
 test "a history that isn't finite fails where the serial run does" {
   plan = Plan.new(0.0, 8.0, 8, 4, 1)
   expect integrate(plan, [F64.nan(), 0.0], spring) fails NotFinite { boundary: 0 }
