@@ -18,5 +18,6 @@
 - The forecast isn't a round. With `max_rounds: 0`, a run returns the forecast, as stopped early.
 - A sweep may begin the next round's accurate steps before it's known whether the run has converged. If it has, those steps are dropped and don't count as a round, though the model was asked about them.
 - Where a guess isn't finite, the estimate ends at the boundary before it, and later rounds try again from there. A run that's stopped meanwhile returns that shorter history.
+- If the cheap integrator blows up in a slice two sweeps running, the guess at that slice's end is the accurate integrator's, with no correction. So it costs a round or two, wherever the slice is.
 - A round's change is infinite if the estimate was short before or after it. So a run that used every round may have converged with an infinite `last_change`.
 - `NotFinite` names the same boundary as the serial run does, where boundary 0 is the start.

@@ -191,9 +191,13 @@ inline fn move_boundary<n>(
 }
 
 // Parareal's correction: moves an accurate end as far as the forecast has moved. The forecasts are
-// subtracted first, so that wild ones can't round the accurate end away.
+// subtracted first, so that wild ones can't round the accurate end away. If both blew up, there's
+// nothing to go by, and stopping short would leave every later slice waiting for this one to
+// settle.
 fn shifted<n>(accurate_end: [F64; n], old_forecast: [F64; n], forecast: [F64; n]) -> [F64; n] {
   claim identical(result, method.corrected(accurate_end, old_forecast, forecast))
+
+  if not is_finite(old_forecast) and not is_finite(forecast) { return accurate_end }
 
   var end = accurate_end
   for i in 0..n { end[i] += forecast[i] - old_forecast[i] }

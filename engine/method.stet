@@ -191,7 +191,8 @@ pub spec fn is_finite<n>(state: [F64; n]) -> Bool {
   every x in state { x.is_finite() }
 }
 
-// Parareal's correction: accurate end + (forecast - old forecast)
+// Parareal's correction: accurate end + (forecast - old forecast). Where the cheap integrator blew
+// up both times, it's the accurate end alone.
 pub spec fn corrected<n>(
   accurate_end: [F64; n],
   old_forecast: [F64; n],
@@ -199,9 +200,15 @@ pub spec fn corrected<n>(
 ) -> [F64; n] {
   opaque
 
-  claim every i in 0..n {
-    identical(result[i], accurate_end[i] + (forecast[i] - old_forecast[i]))
+  claim if is_finite(old_forecast) or is_finite(forecast) {
+    every i in 0..n {
+      identical(result[i], accurate_end[i] + (forecast[i] - old_forecast[i]))
+    }
+  } else {
+    identical(result, accurate_end)
   }
+
+  if not (is_finite(old_forecast) or is_finite(forecast)) { return accurate_end }
 
   var end = accurate_end
   for i in 0..n { end[i] = accurate_end[i] + (forecast[i] - old_forecast[i]) }

@@ -77,6 +77,19 @@ test "a star gives the plain outcome, whether or not its forecast collapses" {
   expect_plain_outcome(plan, Star.nudged(0.3), (_, state) => star.rates(state), Options {})
 }
 
+test "slices that the forecast can't cross give the plain outcome" {
+  // With 240 coarse steps, the sweeps overlap the reruns. Only those steps land in the gaps.
+  plan = Plan.new(0.0, 67.0, 67, 7, each(4, 240))
+  expect_plain_outcome(
+    plan,
+    [0.5; 2],
+    (time, state) => {
+      if 0.12 < time % 25.0 < 0.13 { [F64.nan(); 2] } else { ring(time, state) }
+    },
+    Options { max_rounds: each(1, 4) },
+  )
+}
+
 test "a run of every round gives the plain outcome" {
   plan = Plan.new(0.5, 9.0, each(1..=9), 3, 1)
   expect_plain_ring<2>(plan, each(0.5, 1.5, 9.0), Options { tolerance: 0.0 })

@@ -50,7 +50,11 @@ fn after_round<n>(
     if slice < earlier.size {
       accurate = cross_slice(fine, slice, earlier[slice], rates)
       old_forecast = cross_slice(coarse, slice, earlier[slice], rates)
-      for i in 0..n { guess[i] = accurate[i] + (guess[i] - old_forecast[i]) }
+      if is_finite(guess) or is_finite(old_forecast) {
+        for i in 0..n { guess[i] = accurate[i] + (guess[i] - old_forecast[i]) }
+      } else {
+        guess = accurate
+      }
     }
 
     if not is_finite(guess) { break }
