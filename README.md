@@ -56,7 +56,7 @@ Your model is also asked about states that are only guesses, so have it return N
 ## Speed
     stet build demo/main.stet -o tmp/demo && tmp/demo
 
-The demo takes 50 million fine steps through about 5,000 cycles, and draws the star's light curve. On four cores with AVX-512, it converges in 5 rounds and 0.27 s, against 1.8 s for the serial run. `STET_CORES` sets the number of threads.
+The demo takes 50 million fine steps through about 5,000 cycles, and draws the star's light curve. On four cores with AVX-512, it converges in 5 rounds and 0.27 s, against 1.8 s for the serial run. `STET_CORES` limits the number of threads.
 
     stet build bench/main.stet -o tmp/bench && tmp/bench long
 
@@ -96,7 +96,8 @@ Where the proofs stop:
 
 Only tested:
 - The steps and boundaries are evenly spaced, from exactly the plan's start to its end. The model is never asked about a time outside them, even in a round that's begun and then dropped (tests/time_range.tests).
-- A built program's results have the same bits on 1, 2, 3, 4, 7 and 16 threads (test/threads.sh), and with real vector instructions (test/bench.sh).
+- A built program's results have the same bits on 1, 2, 3 and 4 threads (test/threads.sh), and with real vector instructions (test/bench.sh). The script asks for 7 and 16 too, but gets no more threads than the machine has CPUs, and it has only been run on four.
+- The accurate steps are really shared between threads (test/sharing.sh).
 - Outcomes have the same bits as a second plain parareal's, which is written apart from engine/method.stet, and is really run (tests/plain.tests).
 - The integrator agrees with the textbook's and with exact solutions. The star has its predicted period and amplitude.
 - 200 times the steps take no more memory, to within half a megabyte (test/memory.sh).

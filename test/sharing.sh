@@ -1,0 +1,19 @@
+#!/bin/sh
+# A history's work is really shared between threads, without which test/threads.sh shows nothing.
+# This counts CPU time, which hardly depends on what else the machine is doing.
+set -e
+if [ "$(nproc)" -lt 2 ]; then
+  echo "this machine has one CPU, and a parallel loop has no more threads than CPUs" > "$SKIP_FILE"
+  exit 0
+fi
+
+mkdir -p tmp
+stet build tools/sharing.stet -o tmp/sharing
+STET_CORES=2 timeout 60 tmp/sharing > tmp/sharing.txt
+cat tmp/sharing.txt
+
+# An even share is 50, and a loop that runs in order gives 0.
+test "$(wc -l < tmp/sharing.txt)" -eq 3
+while read -r _ percent; do
+  test "$percent" -ge 10
+done < tmp/sharing.txt
