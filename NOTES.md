@@ -1,7 +1,8 @@
 # Notes
 
 ## Open questions about the spec
-- It doesn't say how a change is measured. Here each component's change is divided by that component's largest size anywhere in the history, so that the model's units don't matter.
+- It doesn't say how a change is measured. Here each component's change is divided by that component's largest size anywhere in the history, so that the model's units don't matter. That has two costs. A component that's zero but for rounding never settles, so every round is run. And a tremor of 1e-10 on a value of 1 is below the default tolerance, so a run can converge without it, though the serial run grows it to 0.1. Should callers be able to give each component's scale?
+- It doesn't say how soon a history that blows up must be reported. Here it takes a round for each slice before the blow-up, which was 15 times the serial run's time for slice 892 of 1,000. Should a run that's stuck finish serially? It would fail sooner, but one round could then settle many slices.
 - It doesn't say whether a run that used every round, and whose last change was still large, has converged. Here it has, since every boundary is then the accurate integrator's.
 
 ## Rules that must always hold

@@ -43,13 +43,13 @@ outcome = parareal.integrate(plan, [1.0, 0.0], (time, state) => {
 | Name | What it is |
 |-|-|
 | `Plan.new(…)` | The times, slices and steps. It fails with a `PlanError` for a time that isn't finite, a count below 1, or more than 2^52 steps. |
-| `integrate(plan, start, rates, options)` | Returns `:converged(history)` or `:stopped_early(history)`. It fails with `NotFinite` if the accurate integrator reaches a NaN or an infinity. |
+| `integrate(plan, start, rates, options)` | Returns `:converged(history)` or `:stopped_early(history)`. It fails with `NotFinite` if its rounds get as far as a boundary where the serial run has a NaN or an infinity. That takes a round for each slice before it, and a run that stops sooner may return a shorter history. |
 | `integrate_serially(plan, start, rates)` | The accurate integrator's boundary states, found on one core. |
 | `Options` | `tolerance` (1e-9, and 0.0 runs every round), `max_rounds` (none) and `may_group_slices` (true). |
 | `History` | The boundaries' `times` and `states`, the number of `rounds`, and the `last_change`. |
 | `Star` | A one-shell star, whose state is `[radius, velocity, heat]`. models/star.stet has its equations. |
 
-A round's change is the most that it moved any component at any boundary, as a fraction of that component's largest size in the history. The tolerance limits that change. It isn't a bound on the error, and says nothing of whether the fine steps are short enough.
+A round's change is the most that it moved any component at any boundary, as a fraction of that component's largest size in the history. The tolerance limits that change. It isn't a bound on the error, and says nothing of whether the fine steps are short enough. A tremor that's smaller than the tolerance can be missed, even if it later grows.
 
 Your model is also asked about states that are only guesses, so have it return NaN, and not panic, for one that it can't handle. Runge-Kutta doesn't suit a stiff model.
 
@@ -70,7 +70,8 @@ The benchmark has three histories, each with 10,000 fine steps a cycle. These ar
 
 Each core runs several slices at once in vector lanes, and the other cores keep rerunning slices while one of them sweeps.
 
-- **Watch the number of rounds.** Each one redoes nearly all of the fine steps. If there are many, add coarse steps: the forecast must keep the pulsation's phase through the whole history.
+- **Watch the number of rounds.** Each one redoes nearly all of the fine steps. If there are many, add coarse steps: the forecast must keep the pulsation's phase through the whole history. If that doesn't help, the change may be down to rounding. Raise the tolerance, or leave out any component that's zero but for rounding.
+- **Call it from a plain program.** In a server's request or a `tasks.isolated` call, Stet runs parallel loops on one core.
 - **Use at least 16 slices for each core, and at least 64 in all.** A core runs 16 at once for a model with up to 4 components, and 8 for one with up to 24. That makes the star's steps 9 times as fast, and the chain's twice as fast. Without lanes, you need more cores than rounds to beat the serial run.
 - **Write the model in plain arithmetic,** over arrays and loops of fixed size. Lanes gain little or nothing if it calls `pow`, indexes a List, or loops over every pair of many components. For such a model, set `may_group_slices: false`, above all if you have fewer than 32 slices for each core.
 
@@ -99,8 +100,9 @@ Only tested:
 - A built program's results have the same bits on 1, 2, 3 and 4 threads (test/threads.sh), and with real vector instructions (test/bench.sh). The script asks for 7 and 16 too, but gets no more threads than the machine has CPUs, and it has only been run on four.
 - The accurate steps are really shared between threads (test/sharing.sh).
 - Outcomes have the same bits as a second plain parareal's, which is written apart from engine/method.stet, and is really run (tests/plain.tests).
+- A slice in which the forecast reaches a NaN or an infinity costs at most two more rounds, for one model (tests/blown_forecast.tests).
 - The integrator agrees with the textbook's and with exact solutions. The star has its predicted period and amplitude.
 - 200 times the steps take no more memory, to within half a megabyte (test/memory.sh).
 - The demo's 50 million steps converge in at most 6 rounds to the serial history, within a minute (test/demo.sh).
 
-Checked at run time: that a tolerance isn't negative or NaN, and that `boundary_time` is given one of the plan's boundaries. Each panics otherwise.
+Checked at run time: that a tolerance isn't negative or NaN, that `max_rounds` isn't negative, and that `boundary_time` is given one of the plan's boundaries. Each panics otherwise.

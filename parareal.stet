@@ -39,8 +39,8 @@ pub data History<n> {
   last_change: F64,
 }
 
-// A run that stopped early has only its best guess. If the cheap integrator blew up, that history
-// ends at the last boundary that was finite.
+// A run that stopped early has only its best guess. If either integrator blew up, that history may
+// end at the last boundary that was finite.
 pub type Outcome<n> = converged(History<n>) | stopped_early(History<n>)
 
 // Finds the state at each of the plan's boundaries, using every core. `rates(time, state)` is the
