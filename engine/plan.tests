@@ -58,3 +58,24 @@ test "rounding never carries the last step past the end" {
     expect (last_time - end_time).abs() <= 1e-15 * (end_time - start_time).abs() + 1e-321
   }
 }
+
+test "any plan's steps run from its start to its end, to within rounding, and no further" (
+  start_time: F64,
+  end_time: F64,
+  slices: Count,
+  steps: Count,
+) {
+  if not (end_time - start_time).is_finite() { return }
+
+  plan = Plan.new(start_time, end_time, slices, min(steps, max_steps / slices), 1)
+  for grid in [fine_grid(plan), coarse_grid(plan)] {
+    count = F64(grid.steps_before(slices))
+    last_time = grid.time_after(count)
+    expect grid.time_after(0.0) == start_time
+    expect min(start_time, end_time) <= last_time <= max(start_time, end_time)
+
+    // The step rounds, even to zero if it's tiny, and so does the time.
+    rounding = 2e-15 * (end_time - start_time).abs() + 1e-323 * count + 3e-16 * end_time.abs()
+    expect (last_time - end_time).abs() <= rounding
+  }
+}
