@@ -1,17 +1,17 @@
 # Notes
 
 ## Open questions about the spec
-- It doesn't say how a change is measured. Here each component's change is divided by that component's largest size anywhere in the history, so that the model's units don't matter. That has two costs. A component that's zero but for rounding never settles, so every round is run. And a tremor of 1e-10 on a value of 1 is below the default tolerance, so a run can converge without it, though the serial run grows it to 0.1. Should callers be able to give each component's scale?
-- It doesn't say how soon a history that blows up must be reported. Here it takes a round for each slice before the blow-up, which was 15 times the serial run's time for slice 892 of 1,000. Should a run that's stuck finish serially? It would fail sooner, but one round could then settle many slices.
-- It doesn't say whether a run that used every round, and whose last change was still large, has converged. Here it has, since every boundary is then the accurate integrator's.
+None.
 
 ## Rules that must always hold
-1. I get the same boundaries, states and round count, bit for bit, on any number of threads.
+1. I get the same boundaries, states, round count and last change, bit for bit, on any number of threads, with scales or without.
 2. Each round makes one more slice agree with the accurate integrator run serially, and no later round disturbs it. Running every round gives me the serial result.
 3. A run is called converged only if its last change was below my tolerance, or it ran every round. Any other run says that it stopped early.
 4. The number of rounds that I'm told is the number that ran, and is never more than I allowed.
 5. I'm never handed a NaN or an infinity as a state. A forecast that blows up costs me time, and never the answer.
 6. Only boundary states are kept, so more steps cost me no more memory, and tens of millions of them take seconds.
+7. Scales decide only when a run stops. After the same number of rounds, I have the same states, bit for bit, with any scales or none.
+8. If a run converges without running every round, each move of a scaled component in its last round, divided by its scale, was below my tolerance.
 
 ## Other rules
 - Time may run backward, and a plan may span no time at all.
@@ -20,5 +20,8 @@
 - A sweep may begin the next round's accurate steps before it's known whether the run has converged. If it has, those steps are dropped and don't count as a round, though the model was asked about them.
 - Where a guess isn't finite, the estimate ends at the boundary before it, and later rounds try again from there. A run that's stopped meanwhile returns that shorter history.
 - If the cheap integrator blows up in a slice two sweeps running, the guess at that slice's end is the accurate integrator's, with no correction. So it costs a round or two, wherever the slice is.
-- A round's change is infinite if the estimate was short before or after it. So a run that used every round may have converged with an infinite `last_change`.
+- A caller may give a scale for any component, in that component's units. Its moves are then divided by that scale, and its size in the history plays no part.
+- A scale that isn't finite and above zero is refused before a step is taken, even with `max_rounds: 0`. So is one for a component that the model doesn't have.
+- A stuck run never finishes serially by itself. Each round goes on settling one slice.
+- A round's change is infinite if the estimate was short before or after it, whatever the scales. So a run that used every round may have converged with an infinite `last_change`.
 - `NotFinite` names the same boundary as the serial run does, where boundary 0 is the start.
