@@ -35,7 +35,8 @@ pub data History<n> {
   // `states[..=rounds]` are the serial run's, bit for bit.
   rounds: Size,
   // The most that the last round moved a component at any boundary, as a fraction of that
-  // component's largest size in the history. It's infinite if there was nothing to compare.
+  // component's scale, or else of its largest size in the history. It's infinite if there was
+  // nothing to compare.
   last_change: F64,
 }
 
@@ -46,12 +47,20 @@ pub type Outcome<n> = converged(History<n>) | stopped_early(History<n>)
 // Finds the state at each of the plan's boundaries, using every core. `rates(time, state)` is the
 // model: it says how fast each component of the state is changing. It's also asked about states
 // that are only guesses, so it should return NaN, and not panic, for one that it can't handle.
+//
+// `scales` is empty, or has an entry for each component: none, or a finite scale above zero, in
+// that component's own units. A component's moves are measured against its scale, if it has one, in
+// place of its largest size in the history. That only decides when the run stops.
 pub fn integrate<n>(
   plan: Plan,
   start: [F64; n],
   rates: pure fn(F64, [F64; n]) -> [F64; n] uses nothing,
   options: Options = Options {},
+  scales: [F64?] = [],
 ) -> Outcome<n> fails NotFinite {
+  require scales.is_empty() or scales.size == n
+  require scales.all(scale => is_allowed(scale))
+
   spec problem = method.problem_of(plan, start)
 
   // After k rounds, the first k slices end where the serial run's do.
@@ -63,8 +72,8 @@ pub fn integrate<n>(
   // earlier round's change was below the tolerance.
   claim if succeeds and result is :converged(history) | :stopped_early(history) {
     problem.is_estimate(history.states, history.rounds, rates)
-      and identical(history.last_change, problem.change(history.rounds, rates))
-      and problem.is_unconverged_before(history.rounds, options.tolerance, rates)
+      and identical(history.last_change, problem.change(history.rounds, scales, rates))
+      and problem.is_unconverged_before(history.rounds, options.tolerance, scales, rates)
   }
 
   claim if succeeds and result is :converged(history) | :stopped_early(history) {
@@ -75,7 +84,7 @@ pub fn integrate<n>(
   claim if fails NotFinite { boundary } {
     problem.first_blows_up_at(boundary, rates)
       and boundary <= (options.max_rounds else plan.slices)
-      and problem.is_unconverged_before(boundary, options.tolerance, rates)
+      and problem.is_unconverged_before(boundary, options.tolerance, scales, rates)
   }
 
   claim if succeeds and result is :converged(history) {
@@ -99,10 +108,15 @@ pub fn integrate<n>(
 
   round_limit = min(plan.slices, options.max_rounds else plan.slices)
   (estimate, change) =
-    rounds.run(plan, start, rates, options.tolerance, round_limit, options.may_group_slices)
+    rounds.run(plan, start, rates, options.tolerance, scales, round_limit, options.may_group_slices)
   has_converged = change < options.tolerance or estimate.rounds == plan.slices
   history = history_of(plan, estimate, change)
   if has_converged { :converged(history) } else { :stopped_early(history) }
+}
+
+fn is_allowed(scale: F64?) -> Bool {
+  size = scale else return true
+  size.is_finite() and size > 0.0
 }
 
 fn history_of<n>(plan: Plan, take estimate: Estimate<n>, last_change: F64) -> History<n> {

@@ -205,13 +205,14 @@ fn shifted<n>(accurate_end: [F64; n], old_forecast: [F64; n], forecast: [F64; n]
 }
 
 // The round's largest change in any component at any boundary, as a fraction of that component's
-// largest size. It's infinite if the estimate stopped short, before the round or after it.
-internal fn Estimate.change<n>(self) -> F64 {
+// scale, or else of its largest size. It's infinite if the estimate stopped short, before the round
+// or after it.
+internal fn Estimate.change<n>(self, scales: [F64?]) -> F64 {
   proved require @is_swept_to(@slices)
   claim identical(
     result,
     if min(@earlier.size, @states.size) > @slices {
-      method.change_between(@earlier, @states, n)
+      method.change_between(@earlier, @states, scales, n)
     } else {
       F64.infinity()
     },
@@ -228,9 +229,10 @@ internal fn Estimate.change<n>(self) -> F64 {
 
   var change = 0.0
   for i in 0..n {
-    invariant identical(change, method.change_between(@earlier, @states, i))
+    invariant identical(change, method.change_between(@earlier, @states, scales, i))
 
-    if @moved[i] > 0.0 { change = max(change, @moved[i] / sizes[i]) }
+    scale = if i < scales.size { scales[i] } else { none }
+    if @moved[i] > 0.0 { change = max(change, @moved[i] / (scale else sizes[i])) }
   }
 
   change

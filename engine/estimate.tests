@@ -49,7 +49,7 @@ fn Estimate.corrected<n>(
 // The change in a round that takes the states from `earlier` to `now`, which share their start.
 fn change_between(earlier: [[F64; 2]], now: [[F64; 2]]) -> F64 {
   first = forecast(earlier.size - 1, earlier[0], (slice, _) => earlier[slice + 1])
-  first.corrected(now[1..], (slice, _) => earlier[slice + 1]).change()
+  first.corrected(now[1..], (slice, _) => earlier[slice + 1]).change([])
 }
 
 test "each round adds one more term of the binomial (2 + 1)^k" {
@@ -77,7 +77,7 @@ test "a sweep can pause at any boundary" {
   estimate.settle(ends[0])
   estimate.sweep(pause, ends[1..pause], double)
   estimate.sweep(4, ends[pause..], double)
-  expect numbers(estimate) == [1.0, 3.0, 8.0, 20.0, 48.0] and estimate.change() == 32.0 / 48.0
+  expect numbers(estimate) == [1.0, 3.0, 8.0, 20.0, 48.0] and estimate.change([]) == 32.0 / 48.0
 }
 
 test "a forecast that blows up stops short, and a later round carries it on" {
@@ -90,7 +90,7 @@ test "a forecast that blows up stops short, and a later round carries it on" {
 
   third = second.corrected([[0.125]], (_, state) => double_below(2.0, state))
   expect numbers(third) == [1.0, 0.25, 0.125, 0.25, 0.5]
-  expect second.change() == F64.infinity() and third.change() == F64.infinity()
+  expect second.change([]) == F64.infinity() and third.change([]) == F64.infinity()
 }
 
 test "only a settled state that isn't finite is a failure" {

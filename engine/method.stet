@@ -92,6 +92,7 @@ pub spec fn Problem.guesses<n>(
 pub spec fn Problem.change<n>(
   self,
   round: Int,
+  scales: [F64?],
   rates: pure fn(F64, [F64; n]) -> [F64; n] uses nothing,
 ) -> F64 {
   opaque
@@ -101,7 +102,7 @@ pub spec fn Problem.change<n>(
     return F64.infinity()
   }
 
-  change_between(@guesses(round - 1, last + 1, rates), @guesses(round, last + 1, rates), n)
+  change_between(@guesses(round - 1, last + 1, rates), @guesses(round, last + 1, rates), scales, n)
 }
 
 // Whether no round before this one had a change below the tolerance.
@@ -109,9 +110,10 @@ pub spec fn Problem.is_unconverged_before<n>(
   self,
   round: Int,
   tolerance: F64,
+  scales: [F64?],
   rates: pure fn(F64, [F64; n]) -> [F64; n] uses nothing,
 ) -> Bool {
-  every earlier in 0..round { not (@change(earlier, rates) < tolerance) }
+  every earlier in 0..round { not (@change(earlier, scales, rates) < tolerance) }
 }
 
 // The state at the end of a slice, given the state at its start.
@@ -216,17 +218,30 @@ pub spec fn corrected<n>(
 }
 
 // The change from one history to another that's as long: the most that any of the first
-// `components` moved at any boundary, as a fraction of that component's largest size in the new
-// history.
-pub spec fn change_between<n>(earlier: [[F64; n]], states: [[F64; n]], components: Int) -> F64 {
+// `components` moved at any boundary, as a fraction of that component's yardstick.
+pub spec fn change_between<n>(
+  earlier: [[F64; n]],
+  states: [[F64; n]],
+  scales: [F64?],
+  components: Int,
+) -> F64 {
   require earlier.size == states.size, components <= n
   decreases components
 
   if components <= 0 { return 0.0 }
   i = components - 1
-  others = change_between(earlier, states, i)
+  others = change_between(earlier, states, scales, i)
   moved = largest_move(earlier, states, i, states.size)
-  if moved > 0.0 { max(others, moved / largest_size(states, i, states.size)) } else { others }
+  if moved > 0.0 { max(others, moved / yardstick(states, scales, i)) } else { others }
+}
+
+// What the moves of component `i` are divided by: its scale if it has one, and otherwise its
+// largest size in the new history.
+pub spec fn yardstick<n>(states: [[F64; n]], scales: [F64?], i: Int) -> F64 {
+  require 0 <= i < n
+
+  if i < scales.size and scales[i] is some(scale) { return scale }
+  largest_size(states, i, states.size)
 }
 
 // The most that component `i` moved at the first `count` boundaries.

@@ -16,6 +16,7 @@ pub fn run<n>(
   start: [F64; n],
   rates: pure fn(F64, [F64; n]) -> [F64; n] uses nothing,
   tolerance: F64,
+  scales: [F64?],
   round_limit: Size,
   may_group: Bool,
 ) -> (Estimate<n>, F64) fails NotFinite {
@@ -29,15 +30,15 @@ pub fn run<n>(
   claim if succeeds {
     (estimate, change) = result
     problem.is_estimate(estimate.states, estimate.rounds, rates)
-      and identical(change, problem.change(estimate.rounds, rates))
-      and problem.is_unconverged_before(estimate.rounds, tolerance, rates)
+      and identical(change, problem.change(estimate.rounds, scales, rates))
+      and problem.is_unconverged_before(estimate.rounds, tolerance, scales, rates)
       and (change < tolerance or estimate.rounds == round_limit)
   }
 
   claim if fails NotFinite { boundary } {
     problem.first_blows_up_at(boundary, rates)
       and boundary <= round_limit
-      and problem.is_unconverged_before(boundary, tolerance, rates)
+      and problem.is_unconverged_before(boundary, tolerance, scales, rates)
   }
 
   var estimate = Estimate.new(plan.slices, start)
@@ -52,16 +53,18 @@ pub fn run<n>(
     invariant estimate.follows(problem, rates) and estimate.is_swept_to(plan.slices)
     invariant problem.is_estimate(estimate.states, estimate.rounds, rates)
     invariant every k in 0..=estimate.rounds { method.is_finite(problem.serial_state(k, rates)) }
-    invariant identical(change, problem.change(estimate.rounds, rates))
-    invariant problem.is_unconverged_before(estimate.rounds, tolerance, rates)
+    invariant identical(change, problem.change(estimate.rounds, scales, rates))
+    invariant problem.is_unconverged_before(estimate.rounds, tolerance, scales, rates)
     decreases round_limit - estimate.rounds
 
     estimate.settle(bands.rerun(rates))
     bands.sweep(edit estimate, is_last: estimate.rounds == round_limit, rates)
-    change = estimate.change()
+    change = estimate.change(scales)
     proof {
       estimates.swept_is_estimate(estimate, problem, rates)
-      method.change_of_estimates(problem, estimate.rounds, estimate.earlier, estimate.states, rates)
+      method.change_of_estimates(
+        problem, estimate.rounds, estimate.earlier, estimate.states, scales, rates,
+      )
     }
   }
 

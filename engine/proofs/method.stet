@@ -41,13 +41,14 @@ pub proof fn change_of_estimates<n>(
   round: Int,
   earlier: [[F64; n]],
   states: [[F64; n]],
+  scales: [F64?],
   rates: pure fn(F64, [F64; n]) -> [F64; n] uses nothing,
 ) {
   require problem.is_estimate(earlier, round - 1, rates), problem.is_estimate(states, round, rates)
   claim identical(
-    problem.change(round, rates),
+    problem.change(round, scales, rates),
     if min(earlier.size, states.size) > problem.fine.slices {
-      change_between(earlier, states, n)
+      change_between(earlier, states, scales, n)
     } else {
       F64.infinity()
     },
