@@ -20,9 +20,10 @@ fn expect_plain_outcome<n>(
   start: [F64; n],
   rates: pure fn(F64, [F64; n]) -> [F64; n] uses nothing,
   options: Options,
+  scales: [F64?] = [],
 ) {
-  expected = printed(plain.integrate(plan, start, rates, options)) catch e { "{e}" }
-  actual = printed(parareal.integrate(plan, start, rates, options)) catch e { "{e}" }
+  expected = printed(plain.integrate(plan, start, rates, options, scales)) catch e { "{e}" }
+  actual = printed(parareal.integrate(plan, start, rates, options, scales)) catch e { "{e}" }
   expect actual == expected
 }
 
@@ -37,8 +38,8 @@ fn ring<n>(time: F64, state: [F64; n]) -> [F64; n] {
   rates
 }
 
-fn expect_plain_ring<n>(plan: Plan, push: F64, options: Options) {
-  expect_plain_outcome(plan, [push; n], (time, state) => ring(time, state), options)
+fn expect_plain_ring<n>(plan: Plan, push: F64, options: Options, scales: [F64?] = []) {
+  expect_plain_outcome(plan, [push; n], (time, state) => ring(time, state), options, scales)
 }
 
 type Slices = Int where 1 <= it <= 150
@@ -59,6 +60,21 @@ test "generated runs give the plain outcome" (
   tolerance = F64(1e-3).powi(digits)
   options = Options { tolerance, max_rounds: round_limit - 1, may_group_slices }
   expect_plain_ring<2>(plan, F64(push) / 32.0, options)
+}
+
+type Digits = Int where -9 <= it <= 9
+type FewSlices = Int where 1 <= it <= 24
+
+test "generated runs with scales give the plain outcome" (
+  slices: FewSlices,
+  fine: FineSteps,
+  span: i8,
+  push: i8,
+  digits: [Digits?; 3],
+) {
+  plan = Plan.new(0.5, 0.5 + F64(span) / 8.0, slices, fine, 1)
+  scales = digits.map(entry => entry.map(exponent => F64(10).powi(exponent)))
+  expect_plain_ring<3>(plan, F64(push) / 64.0, Options { tolerance: 1e-6 }, scales)
 }
 
 test "a model of any size gives the plain outcome" {

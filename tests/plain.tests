@@ -9,6 +9,7 @@ pub fn integrate<n>(
   start: [F64; n],
   rates: pure fn(F64, [F64; n]) -> [F64; n] uses nothing,
   options: Options,
+  scales: [F64?],
 ) -> Outcome<n> fails NotFinite {
   if not is_finite(start) { fail NotFinite { boundary: 0 } }
 
@@ -27,7 +28,7 @@ pub fn integrate<n>(
 
     next = after_round(plan, rounds, states, rates)
     is_whole = min(states.size, next.size) == plan.slices + 1
-    last_change = if is_whole { change(states, next) } else { F64.infinity() }
+    last_change = if is_whole { change(states, next, scales) } else { F64.infinity() }
     states = next
     rounds += 1
   }
@@ -64,7 +65,7 @@ fn after_round<n>(
   states
 }
 
-fn change<n>(earlier: [[F64; n]], states: [[F64; n]]) -> F64 {
+fn change<n>(earlier: [[F64; n]], states: [[F64; n]], scales: [F64?]) -> F64 {
   var largest = 0.0
   for i in 0..n {
     var size = 0.0, moved = 0.0
@@ -73,7 +74,11 @@ fn change<n>(earlier: [[F64; n]], states: [[F64; n]]) -> F64 {
       moved = max(moved, (state[i] - earlier[k][i]).abs())
     }
 
-    if moved > 0.0 { largest = max(largest, moved / size) }
+    if not scales.is_empty() and scales[i] is some(scale) {
+      largest = max(largest, moved / scale)
+    } else if moved > 0.0 {
+      largest = max(largest, moved / size)
+    }
   }
 
   largest

@@ -50,6 +50,74 @@ test "each component is measured by its own scale, or else by its size" {
   expect both.rounds == 1 and is_about(both.last_change, 7.162e-5)
 }
 
+fn history_of<n>(outcome: Outcome<n>) -> History<n> {
+  match outcome {
+    :converged(history) | :stopped_early(history) => history
+  }
+}
+
+// A forced, damped pendulum.
+fn pendulum(time: F64, state: [F64; 2]) -> [F64; 2] {
+  [state[1], 0.5 * time.cos() - state[0].sin() - 0.1 * state[1]]
+}
+
+type Slices = Int where 1 <= it <= 16
+type Digits = Int where -9 <= it <= 9
+
+test "scales only decide when a run stops, and hide no move" (
+  slices: Slices,
+  push: i8,
+  digits: [Digits?; 2],
+) {
+  (plan, start) = (Plan.new(0.0, 12.0, slices, 20, 2), [0.0, F64(push) / 50.0])
+  scales = digits.map(entry => entry.map(exponent => F64(10).powi(exponent)))
+  history =
+    converged(parareal.integrate(plan, start, pendulum, Options { tolerance: 1e-6 }, scales))
+
+  as_long = Options { tolerance: 0.0, max_rounds: history.rounds }
+  unscaled = history_of(parareal.integrate(plan, start, pendulum, as_long))
+  expect bits(history.states) == bits(unscaled.states)
+  if history.rounds == slices { return }
+
+  one_short = Options { tolerance: 0.0, max_rounds: history.rounds - 1 }
+  earlier = history_of(parareal.integrate(plan, start, pendulum, one_short))
+  for k, state in history.states {
+    for i, entry in scales {
+      if entry is some(scale) {
+        expect (state[i] - earlier.states[k][i]).abs() / scale < 1e-6
+      }
+    }
+  }
+}
+
+test "the smallest scale runs every round, and so does the largest with no tolerance" {
+  strict = converged(grow([1.0], [5e-324]))
+  expect strict.rounds == 4 and strict.last_change == F64.infinity()
+
+  // Each move is so small against its scale that the change rounds to zero.
+  plan = Plan.new(0.0, 4.0, 4, 2, 1)
+  options = Options { tolerance: 0.0 }
+  loose =
+    converged(parareal.integrate(plan, [1e-30], (_, state) => state, options, [F64.max_value()]))
+  expect loose.rounds == 4 and loose.last_change == 0.0
+}
+
+test "no scale makes a short estimate's change finite" {
+  // Only the coarse steps land in the gap, so the forecast stops short and the first round doesn't.
+  plan = Plan.new(0.0, 8.0, 8, 1, 2)
+  outcome = parareal.integrate(
+    plan,
+    [0.0],
+    (time, _) => [if 5.2 < time < 5.3 { F64.nan() } else { 1.0 }],
+    Options { max_rounds: each(0, 1) },
+    [F64.max_value()],
+  )
+
+  :stopped_early(history) = outcome else panic("the run converged")
+  expect history.states.size == if history.rounds == 0 { 6 } else { 9 }
+  expect history.last_change == F64.infinity()
+}
+
 // A tremor about (1, 1) grows until its size is 0.1.
 fn tremor(_time: F64, state: [F64; 2]) -> [F64; 2] {
   (p, q) = (state[0] - 1.0, state[1] - 1.0)
