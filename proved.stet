@@ -1,9 +1,121 @@
 // Proofs that no program of this project calls for. None of this is built.
 
-import ./engine/method
-import ./parareal { NotFinite, Options, Outcome, Plan }
+import ./engine/method { Problem }
+import ./parareal { History, NotFinite, Options, Outcome, Plan }
 
-spec fn are_valid(scales: [F64?]) -> Bool {
+// Runs one problem twice, with any options and scales for each run.
+pub fn run_twice<n>(
+  plan: Plan,
+  start: [F64; n],
+  rates: pure fn(F64, [F64; n]) -> [F64; n] uses nothing,
+  options: Options,
+  scales: [F64?],
+  other_options: Options,
+  other_scales: [F64?],
+) -> (Outcome<n>, Outcome<n>) fails NotFinite {
+  // Scales decide only when a run stops: after as many rounds, the states are the same.
+  claim if succeeds {
+    (history, other) = (history_of(result.0), history_of(result.1))
+    if history.rounds == other.rounds { identical(history.states, other.states) }
+  }
+
+  // If a run converges early, its last round moved no scaled component by as much as the tolerance.
+  // What that round began with is the history of a run that's one round shorter.
+  claim if succeeds and result.0 is :converged(history) and history.rounds < plan.slices {
+    earlier = history_of(result.1)
+    if earlier.rounds == history.rounds - 1 {
+      are_scaled_moves_below(earlier.states, history.states, scales, options.tolerance)
+    }
+  }
+
+  outcome = parareal.integrate(plan, start, rates, options, scales)
+  other = parareal.integrate(plan, start, rates, other_options, other_scales)
+  proof {
+    problem = method.problem_of(plan, start)
+    (first, second) = (history_of(outcome), history_of(other))
+    if second.rounds == first.rounds {
+      a_round_has_one_estimate(problem, first.rounds, first.states, second.states, rates)
+    }
+
+    if second.rounds == first.rounds - 1 and first.last_change < options.tolerance {
+      small_change_bounds_scaled_moves(
+        problem, first.rounds, second.states, first.states, scales, options.tolerance, rates,
+      )
+    }
+  }
+
+  (outcome, other)
+}
+
+spec fn history_of<n>(outcome: Outcome<n>) -> History<n> {
+  match outcome {
+    :converged(history) | :stopped_early(history) => history
+  }
+}
+
+// Whether each move of a scaled component, divided by its scale, is below the tolerance.
+pub spec fn are_scaled_moves_below<n>(
+  earlier: [[F64; n]],
+  states: [[F64; n]],
+  scales: [F64?],
+  tolerance: F64,
+) -> Bool {
+  earlier.size == states.size and every k in 0..states.size {
+    every i in 0..n {
+      if i < scales.size and scales[i] is some(scale) {
+        (states[k][i] - earlier[k][i]).abs() / scale < tolerance
+      }
+    }
+  }
+}
+
+// A round has only one estimate, which the method defines without scales.
+pub proof fn a_round_has_one_estimate<n>(
+  problem: Problem<n>,
+  round: Int,
+  states: [[F64; n]],
+  others: [[F64; n]],
+  rates: pure fn(F64, [F64; n]) -> [F64; n] uses nothing,
+) {
+  require problem.is_estimate(states, round, rates), problem.is_estimate(others, round, rates)
+  claim identical(states, others)
+
+  shorter = min(states.size, others.size)
+  if shorter <= problem.fine.slices {
+    prove identical(states.get(shorter), problem.guess(round, shorter, rates))
+    prove identical(others.get(shorter), problem.guess(round, shorter, rates))
+  }
+
+  prove states.size == others.size
+  prove every k in 0..states.size { identical(states[k], others[k]) } by {
+    prove identical(states.get(k), problem.guess(round, k, rates))
+    prove identical(others.get(k), problem.guess(round, k, rates))
+  }
+}
+
+// A round whose change is below the tolerance was whole before and after, and hides no scaled move.
+pub proof fn small_change_bounds_scaled_moves<n>(
+  problem: Problem<n>,
+  round: Int,
+  earlier: [[F64; n]],
+  states: [[F64; n]],
+  scales: [F64?],
+  tolerance: F64,
+  rates: pure fn(F64, [F64; n]) -> [F64; n] uses nothing,
+) {
+  require problem.is_estimate(earlier, round - 1, rates), problem.is_estimate(states, round, rates)
+  require every state in earlier { method.is_finite(state) }
+  require every state in states { method.is_finite(state) }
+  require are_valid(scales), problem.change(round, scales, rates) < tolerance
+  claim are_scaled_moves_below(earlier, states, scales, tolerance)
+
+  method.change_of_estimates(problem, round, earlier, states, scales, rates)
+  small_change_bounds_every_move(earlier, states, scales, tolerance)
+  change_bounds_each(earlier, states, scales, n)
+  prove tolerance > 0.0
+}
+
+pub spec fn are_valid(scales: [F64?]) -> Bool {
   every entry in scales {
     if entry is some(scale) { scale.is_finite() and scale > 0.0 }
   }
@@ -83,7 +195,10 @@ proof fn change_bounds_each<n>(
 
   if components > 0 {
     change_bounds_each(earlier, states, scales, components - 1)
-    largest_bounds_each(earlier, states, components - 1, states.size)
+    i = components - 1
+    largest_bounds_each(earlier, states, i, states.size)
+    prove method.yardstick(states, scales, i) >= 0.0
+      and method.yardstick(states, scales, i).is_finite()
   }
 }
 
