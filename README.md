@@ -43,15 +43,41 @@ outcome = parareal.integrate(plan, [1.0, 0.0], (time, state) => {
 | Name | What it is |
 |-|-|
 | `Plan.new(…)` | The times, slices and steps. It fails with a `PlanError` for a time that isn't finite, a count below 1, or more than 2^52 steps. |
-| `integrate(plan, start, rates, options)` | Returns `:converged(history)` or `:stopped_early(history)`. It fails with `NotFinite` if its rounds get as far as a boundary where the serial run has a NaN or an infinity. That takes a round for each slice before it, and a run that stops sooner may return a shorter history. |
+| `integrate(plan, start, rates, options, scales)` | The last two may be left out. Returns `:converged(history)` or `:stopped_early(history)`. It fails with `NotFinite` if its rounds get as far as a boundary where the serial run has a NaN or an infinity. That takes a round for each slice before it, and a run that stops sooner may return a shorter history. |
 | `integrate_serially(plan, start, rates)` | The accurate integrator's boundary states, found on one core. |
 | `Options` | `tolerance` (1e-9, and 0.0 runs every round), `max_rounds` (none) and `may_group_slices` (true). |
 | `History` | The boundaries' `times` and `states`, the number of `rounds`, and the `last_change`. |
 | `Star` | A one-shell star, whose state is `[radius, velocity, heat]`. models/star.stet has its equations. |
 
-A round's change is the most that it moved any component at any boundary, as a fraction of that component's largest size in the history. The tolerance limits that change. It isn't a bound on the error, and says nothing of whether the fine steps are short enough. A tremor that's smaller than the tolerance can be missed, even if it later grows.
+A round's change is the most that it moved any component at any boundary, as a fraction of that component's scale, if you gave one, or else of its largest size in the history. The tolerance limits that change. It isn't a bound on the error, and says nothing of whether the fine steps are short enough. Without scales, a small tremor on a large value can be missed, even if it later grows.
 
 Your model is also asked about states that are only guesses, so have it return NaN, and not panic, for one that it can't handle. Runge-Kutta doesn't suit a stiff model.
+
+A state can have up to about 800,000 components. States are kept on the stack, which overflows before 900,000, or sooner if your model keeps large arrays of its own.
+
+### Giving a scale
+A scale is in its component's own units, and a move matters if it's at least the tolerance times the scale. Give one where a component's size is a poor guide:
+- **A component that's little more than rounding** never settles against its own size, so every round is run. Give it the size that it would have if it mattered.
+- **A small tremor on a large value** is overlooked. Give a scale that's small enough for the tremor to count. One of 1e-10 on a value of 1 is missed at the default tolerance, and caught with a scale of 0.001.
+
+This star barely moves. With a scale for its velocity it takes 2 rounds, and without one it takes all 1,000.
+
+```stet
+import stars/parareal { Plan, Star }
+
+fn main() {
+  star = Star { heat_exchange: -0.0001 }
+  plan = Plan.new(0.0, 31_415.9, 1000, 50_000, 320)
+
+  scales = [none, 1.0, none]  // For the radius, the velocity and the heat.
+  match parareal.integrate(plan, Star.nudged(1e-8), (_, state) => star.rates(state), scales: scales) {
+    :converged(history) => Console.print("converged in {history.rounds} rounds")
+    :stopped_early(_) => Console.print("not converged")
+  }
+}
+```
+
+`scales` is a `[F64?]` with an entry for each component, or with no entries. Each scale must be finite and above zero. Scales decide only when a run stops: after the same number of rounds, the states are the same with any scales or none.
 
 ## Speed
     stet build demo/main.stet -o tmp/demo && tmp/demo
@@ -70,7 +96,7 @@ The benchmark has three histories, each with 10,000 fine steps a cycle. These ar
 
 Each core runs several slices at once in vector lanes, and the other cores keep rerunning slices while one of them sweeps.
 
-- **Watch the number of rounds.** Each one redoes nearly all of the fine steps. If there are many, add coarse steps: the forecast must keep the pulsation's phase through the whole history. If that doesn't help, the change may be down to rounding. Raise the tolerance, or leave out any component that's zero but for rounding.
+- **Watch the number of rounds.** Each one redoes nearly all of the fine steps. If there are many, add coarse steps: the forecast must keep the pulsation's phase through the whole history. If that doesn't help, the change may be down to rounding. Raise the tolerance, or give a scale to any component that's little more than rounding.
 - **Call it from a plain program.** In a server's request or a `tasks.isolated` call, Stet runs parallel loops on one core.
 - **Use at least 16 slices for each core, and at least 64 in all.** A core runs 16 at once for a model with up to 4 components, and 8 for one with up to 24. That makes the star's steps 9 times as fast, and the chain's twice as fast. Without lanes, you need more cores than rounds to beat the serial run.
 - **Write the model in plain arithmetic,** over arrays and loops of fixed size. Lanes gain little or nothing if it calls `pow`, indexes a List, or loops over every pair of many components. For such a model, set `may_group_slices: false`, above all if you have fewer than 32 slices for each core.
@@ -78,10 +104,11 @@ Each core runs several slices at once in vector lanes, and the other cores keep 
 ## What's proved, and what's tested
 engine/method.stet defines parareal and Runge-Kutta plainly, with no threads, lanes or overlap. The claims on `integrate` say that the tuned code gives its answers, bit for bit.
 
-Proved for any model with 1, 3, 6, 16 or 25 components, which covers each way of taking steps, and for every plan, start and option. These are about calls that return or fail:
+Proved for any model with 1, 3, 6, 16 or 25 components, which covers each way of taking steps, and for every plan, start, option and scale. These are about calls that return or fail:
 - After k rounds, the first k slices end exactly where the serial run's do, which takes each accurate step once, in order. So running every round reproduces it.
 - Every state, and the last change, is the method's after the number of rounds that's reported. They don't depend on how the work was arranged.
-- A run stops at the first round whose change is below the tolerance. Such a change hides no larger move, in any component at any boundary (that's proved for 1, 3 and 16 components).
+- A run stops at the first round whose change is below the tolerance. Such a change hides no larger move, in any component at any boundary (that's proved for 1, 3 and 16 components). So if a run converges without running every round, each move of a scaled component in its last round, divided by its scale, was below the tolerance.
+- Two runs that took the same number of rounds have the same states, whatever their scales (that's proved for 1, 3 and 16 components too).
 - A run is `:converged` only if its change is below the tolerance or it ran every round, and it then has every boundary. It's `:stopped_early` only if it reached `max_rounds` with neither. It never reports more rounds than were allowed.
 - A history begins with your start, has the plan's `boundary_time` for each state, and holds no state with a NaN or an infinity.
 - `integrate` fails only if the serial run isn't finite, and only if its rounds get that far. Both name the first such boundary. So a forecast that blows up is never a failure.
@@ -98,6 +125,7 @@ Where the proofs stop:
 Only tested:
 - The steps and boundaries are evenly spaced, from exactly the plan's start to its end. The model is never asked about a time outside them, even in a round that's begun and then dropped (tests/time_range.tests).
 - A built program's results have the same bits on 1, 2, 3 and 4 threads (test/threads.sh), and with real vector instructions (test/bench.sh). The script asks for 7 and 16 too, but gets no more threads than the machine has CPUs, and it has only been run on four.
+- With scales, two long runs that would take 1,000 rounds take 2 and 5, with the same bits on 1, 2, 3 and 4 threads (test/scaled.sh).
 - The accurate steps are really shared between threads (test/sharing.sh).
 - Outcomes have the same bits as a second plain parareal's, which is written apart from engine/method.stet, and is really run (tests/plain.tests).
 - A slice in which the forecast reaches a NaN or an infinity costs at most two more rounds, for one model (tests/blown_forecast.tests).
@@ -105,4 +133,4 @@ Only tested:
 - 200 times the steps take no more memory, to within half a megabyte (test/memory.sh).
 - The demo's 50 million steps converge in at most 6 rounds to the serial history, within a minute (test/demo.sh).
 
-Checked at run time: that a tolerance isn't negative or NaN, that `max_rounds` isn't negative, and that `boundary_time` is given one of the plan's boundaries. Each panics otherwise.
+Checked at run time: that a tolerance isn't negative or NaN, that `max_rounds` isn't negative, that `scales` has an entry for each component or is empty, that each scale is finite and above zero, and that `boundary_time` is given one of the plan's boundaries. Each panics otherwise. A bad scale does so before a step is taken (test/refusals.sh).

@@ -1,0 +1,24 @@
+#!/bin/sh
+# Each whole program in README.md runs as it's shown, in a project that has added the package.
+set -e
+package=$PWD
+folder=$(mktemp -d)
+trap 'rm -rf "$folder"' EXIT
+stet new "$folder/user" tool empty > /dev/null
+cd "$folder/user"
+stet add "$package" stars/parareal > /dev/null 2>&1
+
+# Builds and runs the first example under a heading.
+run_example() {
+  awk -v heading="$1" '
+    $0 == heading { found = 1 }
+    inside && $0 == "```" { exit }
+    inside { print }
+    found && $0 == "```stet" { inside = 1 }
+  ' "$package/README.md" > src/main.stet
+  stet build src/main.stet -o tmp/example >&2
+  timeout 60 tmp/example
+}
+
+run_example '## Using it' | grep -Ex 'radius [0-9.]+, after [0-9]+ rounds'
+run_example '### Giving a scale' | grep -Fx 'converged in 2 rounds'
