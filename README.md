@@ -79,6 +79,37 @@ fn main() {
 
 `scales` is a `[F64?]` with an entry for each component, or with no entries. Each scale must be finite and above zero. Scales decide only when a run stops: after the same number of rounds, the states are the same with any scales or none.
 
+### When a run is stuck
+A run never finishes serially by itself, since nothing tells a stuck run from a slow one for certain. Each round goes on settling one slice, so a history that blows up in slice 892 takes 892 rounds to fail. To find out sooner, limit the rounds, and do the serial run if they weren't enough.
+
+```stet
+import stars/parareal { Options, Plan, Star }
+
+// Late in its history, this star's friction turns into a push, and it flies apart.
+fn doomed_star(time: F64, state: [F64; 3]) -> [F64; 3] {
+  Star { friction: if time < 28_000.0 { 1.0 } else { -1000.0 } }.rates(state)
+}
+
+fn main() {
+  plan = Plan.new(0.0, 31_415.9, 1000, 50_000, 320)
+  start = Star.nudged(0.01)
+
+  states = {
+    match parareal.integrate(plan, start, doomed_star, Options { max_rounds: 20 }) {
+      :converged(history) => history.states
+      :stopped_early(_) => parareal.integrate_serially(plan, start, doomed_star)
+    }
+  } catch failure {
+    Console.print("{failure}")
+    return
+  }
+
+  Console.print("radius {states[plan.slices][0]}")
+}
+```
+
+That prints `the state at boundary 892 isn't finite`.
+
 ## Speed
     stet build demo/main.stet -o tmp/demo && tmp/demo
 
@@ -132,5 +163,6 @@ Only tested:
 - The integrator agrees with the textbook's and with exact solutions. The star has its predicted period and amplitude.
 - 200 times the steps take no more memory, to within half a megabyte (test/memory.sh).
 - The demo's 50 million steps converge in at most 6 rounds to the serial history, within a minute (test/demo.sh).
+- The three whole programs on this page run as they're shown (test/readme.sh).
 
 Checked at run time: that a tolerance isn't negative or NaN, that `max_rounds` isn't negative, that `scales` has an entry for each component or is empty, that each scale is finite and above zero, and that `boundary_time` is given one of the plan's boundaries. Each panics otherwise. A bad scale does so before a step is taken (test/refusals.sh).

@@ -22,3 +22,4 @@ run_example() {
 
 run_example '## Using it' | grep -Ex 'radius [0-9.]+, after [0-9]+ rounds'
 run_example '### Giving a scale' | grep -Fx 'converged in 2 rounds'
+run_example '### When a run is stuck' | grep -Fx "the state at boundary 892 isn't finite"
