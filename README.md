@@ -69,8 +69,9 @@ fn main() {
   star = Star { heat_exchange: -0.0001 }
   plan = Plan.new(0.0, 31_415.9, 1000, 50_000, 320)
 
+  start = Star.nudged(1e-8)
   scales = [none, 1.0, none]  // For the radius, the velocity and the heat.
-  match parareal.integrate(plan, Star.nudged(1e-8), (_, state) => star.rates(state), scales: scales) {
+  match parareal.integrate(plan, start, (_, state) => star.rates(state), scales: scales) {
     :converged(history) => Console.print("converged in {history.rounds} rounds")
     :stopped_early(_) => Console.print("not converged")
   }
