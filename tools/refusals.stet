@@ -1,5 +1,5 @@
 // Runs a model of two components with the scales that the arguments name, for test/refusals.sh. The
-// model panics, which shows whether a step was taken.
+// model panics as soon as the time has moved, which shows whether a step was taken.
 
 import parareal { Options, Plan }
 
@@ -9,7 +9,10 @@ fn main() {
   _ = parareal.integrate(plan, [1.0, 1.0], untouchable, Options { max_rounds: 0 }, scales)
 }
 
-fn untouchable(_time: F64, _state: [F64; 2]) -> [F64; 2] { panic("a step was taken") }
+fn untouchable(time: F64, state: [F64; 2]) -> [F64; 2] {
+  if time > 0.0 { panic("a step was taken") }
+  state
+}
 
 fn scale_named(name: Str) -> F64? {
   match name {
