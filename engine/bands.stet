@@ -137,6 +137,7 @@ internal fn Bands.sweep<n>(
 
   (coarse, lead, problem) = (@coarse, @schedule.lead, @problem)
   for place in 0..band_count {
+    // The sweep has reached this band's first slice.
     invariant estimate.is_swept_to(share_start(place, max(estimate.rounds - 1, 0), estimate.slices))
     invariant @are_at(estimate.rounds, place, is_last, rates) and @schedule.lead == lead
 

@@ -107,8 +107,9 @@ fn advance_in_groups<n, lanes>(
 
   bounds = group_bounds<lanes>(states.size)
   parallel.parts(edit states, bounds, (k, edit group) => {
-    // The earlier groups are done, and the rest are untouched.
     invariant states.size == old states.size
+
+    // The earlier groups are done, and the rest are untouched.
     invariant every i in 0..bounds[k] {
       identical(states[i], stretch.after_steps(i, stretch.steps, (old states)[i], rates))
     }

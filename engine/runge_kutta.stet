@@ -68,9 +68,9 @@ inline fn run<n>(
 
   var state = start
   for step in 0..steps {
-    // A step's number is the same float wherever the run began, since these sums don't round.
     invariant identical(state, method.after_steps(grid, first_step, step, start, rates))
 
+    // A step's number is the same float wherever the run began, since these sums don't round.
     proof floats_add_exactly(first_step, step)
     state = take_step(grid, F64(first_step) + F64(step), state, rates)
   }
