@@ -20,8 +20,6 @@ None.
 - A sweep may begin the next round's accurate steps before it's known whether the run has converged. If it has, those steps are dropped and don't count as a round, though the model was asked about them.
 - Where a guess isn't finite, the estimate ends at the boundary before it, and later rounds try again from there. A run that's stopped meanwhile returns that shorter history.
 - If the cheap integrator blows up in a slice two sweeps running, the guess at that slice's end is the accurate integrator's, with no correction. So it costs a round or two, wherever the slice is.
-- A caller may give a scale for any component, in that component's units. Its moves are then divided by that scale, and its size in the history plays no part.
-- A scale that isn't finite and above zero is refused before a step is taken, even with `max_rounds: 0`. So is one for a component that the model doesn't have.
-- A stuck run never finishes serially by itself. Each round goes on settling one slice.
+- A bad scale is refused even with `max_rounds: 0`, when no change would be measured.
 - A round's change is infinite if the estimate was short before or after it, whatever the scales. So a run that used every round may have converged with an infinite `last_change`.
 - `NotFinite` names the same boundary as the serial run does, where boundary 0 is the start.

@@ -157,7 +157,7 @@ Where the proofs stop:
 Only tested:
 - The steps and boundaries are evenly spaced, from exactly the plan's start to its end. The model is never asked about a time outside them, even in a round that's begun and then dropped (tests/time_range.tests).
 - A built program's results have the same bits on 1, 2, 3 and 4 threads (test/threads.sh), and with real vector instructions (test/bench.sh). The script asks for 7 and 16 too, but gets no more threads than the machine has CPUs, and it has only been run on four.
-- With scales, two long runs that would take 1,000 rounds take 2 and 5, with the same bits on 1, 2, 3 and 4 threads (test/scaled.sh).
+- With scales, two long runs that each have a component that's little more than rounding take 2 and 5 rounds, with the same bits on 1, 2, 3 and 4 threads (test/scaled.sh).
 - The accurate steps are really shared between threads (test/sharing.sh).
 - Outcomes have the same bits as a second plain parareal's, which is written apart from engine/method.stet, and is really run (tests/plain.tests).
 - A slice in which the forecast reaches a NaN or an infinity costs at most two more rounds, for one model (tests/blown_forecast.tests).
