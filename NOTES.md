@@ -12,6 +12,10 @@ None.
 6. Only boundary states are kept, so more steps cost me no more memory, and tens of millions of them take seconds.
 7. Scales decide only when a run stops. After the same number of rounds, I have the same states, bit for bit, with any scales or none.
 8. If a run converges without running every round, each move of a scaled component in its last round, divided by its scale, was below my tolerance.
+9. The states, cycles and failures that I read from a history are the same, bit for bit, on any number of threads.
+10. The state that I get for a time never depends on which other times I ask for.
+11. Through the slices that agree with the serial run, the trace is the serial run's, bit for bit.
+12. A reading's memory grows with the slices, times and cycles, and never with the steps.
 
 ## Other rules
 - Time may run backward, and a plan may span no time at all.
@@ -23,3 +27,7 @@ None.
 - A bad scale is refused even with `max_rounds: 0`, when no change would be measured.
 - A round's change is infinite if the estimate was short before or after it, whatever the scales. So a run that used every round may have converged with an infinite `last_change`.
 - `NotFinite` names the same boundary as the serial run does, where boundary 0 is the start.
+- Several points of a trace may have one time, if the plan spans no time or its steps are lost in rounding. That time takes the last of them.
+- A rise's time is never outside its two points, and is exactly the upper one's if that's at the level.
+- If 0 and -0 tie as a cycle's lowest or highest value, I get the first.
+- A quantity is never asked about a state that isn't finite. It may be asked about a boundary twice, and about points past the one that a failure names.
