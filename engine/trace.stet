@@ -1,0 +1,42 @@
+// A history's trace has a point at the start and after each fine step, up to its last boundary.
+// Points are numbered from 0, and only those at boundaries are kept.
+
+import ./plan as plans { Grid, Plan, StepNumber }
+
+pub data Trace<n> { grid: Grid, end_time: F64, boundary_states: [[F64; n]] }
+  where 1 <= boundary_states.size <= grid.slices + 1
+
+pub fn Trace.new<n>(plan: Plan, boundary_states: [[F64; n]]) -> Trace<n> {
+  require 1 <= boundary_states.size <= plan.slices + 1
+
+  Trace { grid: plans.fine_grid(plan), end_time: plan.end_time, boundary_states }
+}
+
+pub fn Trace.last_point<n>(self) -> StepNumber { @grid.steps_before(@boundary_states.size - 1) }
+
+// The steps may fall short of the plan's end by rounding, but its last boundary doesn't.
+pub inline fn Trace.time_of<n>(self, point: StepNumber) -> F64 {
+  if point == @grid.steps_before(@grid.slices) { @end_time } else { @grid.time_after(F64(point)) }
+}
+
+// Whether a time is in the history. A NaN isn't.
+pub fn Trace.covers<n>(self, time: F64) -> Bool {
+  (first, last) = (@time_of(0), @time_of(@last_point()))
+  first <= time <= last or last <= time <= first
+}
+
+// The last point that isn't past a time in the history. Dividing by the step size could miss it,
+// since times round, and many points may share one.
+pub fn Trace.point_for<n>(self, time: F64) -> StepNumber {
+  is_forward = @grid.start_time <= @end_time
+  var low: StepNumber = 0, high = @last_point()
+  while low < high {
+    decreases high - low
+
+    middle = high - (high - low) / 2
+    is_past = if is_forward { @time_of(middle) > time } else { @time_of(middle) < time }
+    if is_past { high = middle - 1 } else { low = middle }
+  }
+
+  low
+}
