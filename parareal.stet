@@ -9,6 +9,8 @@ import ./engine/method
 import ./engine/plan as plans
 import ./engine/rounds
 import ./engine/runge_kutta
+import ./engine/samples
+import ./engine/trace as traces { Trace }
 import ./models/star
 
 pub type Count = plans.Count
@@ -16,6 +18,8 @@ pub type NotFinite = estimates.NotFinite
 pub type Plan = plans.Plan
 pub type PlanError = plans.PlanError
 pub type Star = star.Star
+pub type StateNotFinite = samples.StateNotFinite
+pub type TimeOutside = samples.TimeOutside
 
 pub data Options {
   // A run has converged once a round's change is below this. With 0.0, every round is run.
@@ -159,4 +163,22 @@ pub fn integrate_serially<n>(
   }
 
   states
+}
+
+// Returns the state at each of `times`, in their order, using every core. `states` are a history's
+// or the serial run's, and `plan` and `rates` are those that it was run with.
+//
+// This reads the history's trace, which has a point at the start and after each fine step. At a
+// boundary that's the history's own state, and inside a slice it's where accurate steps lead from
+// the slice's start. A time takes the last point that isn't past it, and then one shorter step if
+// it isn't that point's time.
+pub fn states_at<n>(
+  plan: Plan,
+  states: [[F64; n]],
+  rates: pure fn(F64, [F64; n]) -> [F64; n] uses nothing,
+  times: [F64],
+) -> List<[F64; n]> fails TimeOutside | StateNotFinite {
+  require 1 <= states.size <= plan.slices + 1
+
+  samples.states_at(Trace.new(plan, states), rates, times)
 }

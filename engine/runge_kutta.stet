@@ -90,6 +90,23 @@ inline fn take_step<n>(
   after_step(grid.step_size, state, (part, stage) => rates(grid.time_after(number + part), stage))
 }
 
+// The state at `end_time`, after one step that's on no grid. With no time to cross, it takes no
+// step.
+pub fn step_between<n>(
+  start_time: F64,
+  end_time: F64,
+  start: [F64; n],
+  rates: pure fn(F64, [F64; n]) -> [F64; n] uses nothing,
+) -> [F64; n] {
+  if end_time == start_time { return start }
+
+  // Adding the whole step to the start could round past the end, where a model may have no answer.
+  step_size = end_time - start_time
+  after_step(step_size, start, (part, stage) => {
+    rates(if part == 1.0 { end_time } else { part.mul_add(step_size, start_time) }, stage)
+  })
+}
+
 // Does what `advance` does for several states at once, and gives the same bits. They're laid out as
 // one long state, in which each component fills a vector or two.
 internal fn advance_side_by_side<n, lanes>(
