@@ -4,6 +4,7 @@ pub module
 
 must only panic explicitly
 
+import ./engine/cycles
 import ./engine/estimate as estimates { Estimate, is_finite }
 import ./engine/method
 import ./engine/plan as plans
@@ -14,9 +15,11 @@ import ./engine/trace as traces { Trace }
 import ./models/star
 
 pub type Count = plans.Count
+pub type Cycle = cycles.Cycle
 pub type NotFinite = estimates.NotFinite
 pub type Plan = plans.Plan
 pub type PlanError = plans.PlanError
+pub type PointNotFinite = cycles.PointNotFinite
 pub type Star = star.Star
 pub type StateNotFinite = samples.StateNotFinite
 pub type TimeOutside = samples.TimeOutside
@@ -181,4 +184,21 @@ pub fn states_at<n>(
   require 1 <= states.size <= plan.slices + 1
 
   samples.states_at(Trace.new(plan, states), rates, times)
+}
+
+// Returns the cycles of `quantity(time, state)` along the trace that `states_at` reads, in order,
+// using every core. A rise is where one point's value is below `level` and the next one's isn't,
+// and its time is where the straight line between them meets the level. A cycle runs from one rise
+// to the next.
+pub fn find_cycles<n>(
+  plan: Plan,
+  states: [[F64; n]],
+  rates: pure fn(F64, [F64; n]) -> [F64; n] uses nothing,
+  quantity: pure fn(F64, [F64; n]) -> F64 uses nothing,
+  level: F64,
+) -> List<Cycle> fails PointNotFinite {
+  require 1 <= states.size <= plan.slices + 1
+  require level.is_finite()
+
+  cycles.find(Trace.new(plan, states), rates, quantity, level)
 }
