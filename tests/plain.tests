@@ -106,7 +106,7 @@ fn cross_slice<n>(
   y
 }
 
-fn moved_by<n>(state: [F64; n], rates: [F64; n], duration: F64) -> [F64; n] {
+pub fn moved_by<n>(state: [F64; n], rates: [F64; n], duration: F64) -> [F64; n] {
   var moved = state
   for i in 0..n { moved[i] = rates[i].mul_add(duration, state[i]) }
   moved
