@@ -11,7 +11,18 @@ fn main() {
   // Only the first band has any states, so its own slices have to be shared out.
   print_share("groups", slices: 800, fine_steps: 150_000, part_defined: 0.2, may_group_slices: true)
   print_share("slices", slices: 800, fine_steps: 20_000, part_defined: 0.2, may_group_slices: false)
+
+  // The times are all in the first few slices, so it's those that have to be shared out.
+  plan = Plan.new(0.0, 800.0, 800, 400_000, 1)
+  states = List.filled(801, Star.nudged(0.1))
+  times = List.filled_by(40, k => F64(k) + 0.9)
+  print_share_of("states", () => { _ = parareal.states_at(plan, states, rates, times) })
+  print_share_of("cycles", () => {
+    _ = parareal.find_cycles(plan, states[..=40], rates, (_, state) => state[1], level: 0.0)
+  })
 }
+
+fn rates(_time: F64, state: [F64; 3]) -> [F64; 3] { Star {}.rates(state) }
 
 // The star has no rates after `part_defined` of the plan.
 fn print_share(name: Str, slices: Int, fine_steps: Int, part_defined: F64, may_group_slices: Bool) {
@@ -19,11 +30,16 @@ fn print_share(name: Str, slices: Int, fine_steps: Int, part_defined: F64, may_g
   last_time = part_defined * plan.end_time
   options = Options { tolerance: 0.0, max_rounds: 2, may_group_slices }
 
-  (all_before, own_before) = cpu_times()
-  _ = parareal.integrate(plan, Star.nudged(0.1), (time, state) => {
-    if time <= last_time { Star {}.rates(state) } else { [F64.nan(); 3] }
-  }, options)
+  print_share_of(name, () => {
+    _ = parareal.integrate(plan, Star.nudged(0.1), (time, state) => {
+      if time <= last_time { rates(time, state) } else { [F64.nan(); 3] }
+    }, options)
+  })
+}
 
+fn print_share_of<E>(name: Str, work: fn() fails E) fails E {
+  (all_before, own_before) = cpu_times()
+  work()
   (all_after, own_after) = cpu_times()
   (all, own) = (all_after - all_before, own_after - own_before)
   Console.print("{name} {100 * (all - own) / all}")
