@@ -7,6 +7,7 @@ import parareal { Plan, Star }
 const cycles_per_slice = 5
 const fine_steps_per_cycle = 10_000
 const coarse_steps_per_cycle = 64
+const rows_per_cycle = 16
 
 fn main() -> u8 {
   cycles = requested_cycles() else {
@@ -42,8 +43,7 @@ fn main() -> u8 {
   Console.print("serial:   {(Clock.monotonic() - finished).ms()} ms")
   Console.print("largest difference: {largest_difference(history.states, serial).to_fixed(15)}")
 
-  Console.print("\nThe star's light, for one more cycle:")
-  print_light_curve(star, history.states[plan.slices])
+  print_last_cycle(star, plan, history.states)
   0
 }
 
@@ -66,12 +66,23 @@ fn largest_difference(a: [[F64; 3]], b: [[F64; 3]]) -> F64 {
   largest
 }
 
-// A history keeps only its boundaries. To see the detail after one, run a short plan from its
-// state.
-fn print_light_curve(star: Star, start: [F64; 3]) {
-  plan = Plan.new(0.0, tau, slices: 16, fine_steps_per_slice: 100, coarse_steps_per_slice: 1)
-  for state in parareal.integrate_serially(plan, start, (_, state) => star.rates(state)) {
+// A cycle begins each time that the star's light rises to its resting value.
+fn print_last_cycle(star: Star, plan: Plan, states: [[F64; 3]]) {
+  cycles = parareal.find_cycles(plan, states, (_, state) => star.rates(state), light_of, level: 1.0)
+  cycle = cycles.last() else panic("even one slice has whole cycles")
+  Console.print("\nThe star's light, in the last of its {cycles.size.with_commas()} whole cycles:")
+  range = "{cycle.lowest.to_fixed(6)} to {cycle.highest.to_fixed(6)}"
+  Console.print("period {cycle.period.to_fixed(6)}, range {range}")
+
+  // The last row is one short of the next rise, which belongs to the next cycle.
+  times = List.filled_by(rows_per_cycle, row => {
+    cycle.rise_time + cycle.period * F64(row) / F64(rows_per_cycle)
+  })
+
+  for state in parareal.states_at(plan, states, (_, state) => star.rates(state), times) {
     light = Star.luminosity(state)
     Console.print("{light.to_fixed(3)} {"*".repeat((light * 40.0).to_int_clamped(0, 72))}")
   }
 }
+
+fn light_of(_time: F64, state: [F64; 3]) -> F64 { Star.luminosity(state) }
