@@ -12,6 +12,7 @@ import ./engine/rounds
 import ./engine/runge_kutta
 import ./engine/samples
 import ./engine/trace as traces { Trace }
+import ./engine/trace_method
 import ./models/star
 
 pub type Count = plans.Count
@@ -182,6 +183,32 @@ pub fn states_at<n>(
   times: [F64],
 ) -> List<[F64; n]> fails TimeOutside | StateNotFinite {
   require 1 <= states.size <= plan.slices + 1
+
+  spec trace = Trace.new(plan, states)
+
+  // Each state is the one for its own time, whatever the other times are.
+  claim if succeeds {
+    result.size == times.size and every i, time in times {
+      trace_method.is_in_history(trace, time)
+        and identical(result[i], trace_method.state_for(trace, time, rates))
+        and method.is_finite(result[i])
+    }
+  }
+
+  claim if fails TimeOutside { index, time } {
+    identical(times.get(index), time)
+      and not trace_method.is_in_history(trace, time)
+      and every i in 0..index { trace_method.is_in_history(trace, times[i]) }
+  }
+
+  claim if fails StateNotFinite { index, time } {
+    identical(times.get(index), time)
+      and not method.is_finite(trace_method.state_for(trace, time, rates))
+      and every i in 0..index {
+        method.is_finite(trace_method.state_for(trace, times[i], rates))
+      }
+      and every other in times { trace_method.is_in_history(trace, other) }
+  }
 
   samples.states_at(Trace.new(plan, states), rates, times)
 }

@@ -1,7 +1,9 @@
 // Proofs that no program of this project calls for. None of this is built.
 
 import ./engine/method { Problem }
-import ./parareal { History, NotFinite, Options, Outcome, Plan }
+import ./engine/trace as traces { Trace }
+import ./engine/trace_method
+import ./parareal { History, NotFinite, Options, Outcome, Plan, StateNotFinite, TimeOutside }
 
 // Runs one problem twice, with any options and scales for each run.
 pub fn run_twice<n>(
@@ -202,6 +204,66 @@ proof fn change_bounds_each<n>(
   }
 }
 
+// Reads one history twice, with any times for each reading.
+pub fn read_twice<n>(
+  plan: Plan,
+  states: [[F64; n]],
+  rates: pure fn(F64, [F64; n]) -> [F64; n] uses nothing,
+  times: [F64],
+  other_times: [F64],
+) -> (List<[F64; n]>, List<[F64; n]>) fails TimeOutside | StateNotFinite {
+  // The state for a time doesn't depend on which other times are asked for.
+  claim if succeeds {
+    every i, time in times {
+      every k, other in other_times {
+        if identical(time, other) { identical(result.0[i], result.1[k]) }
+      }
+    }
+  }
+
+  (
+    parareal.states_at(plan, states, rates, times),
+    parareal.states_at(plan, states, rates, other_times),
+  )
+}
+
+// At a boundary, the trace has the history's own time and state.
+pub proof fn trace_keeps_boundaries<n>(
+  plan: Plan,
+  states: [[F64; n]],
+  rates: pure fn(F64, [F64; n]) -> [F64; n] uses nothing,
+  boundary: Int,
+) {
+  require 0 <= boundary < states.size <= plan.slices + 1
+
+  spec trace = Trace.new(plan, states)
+  spec point = boundary * plan.fine_steps_per_slice
+  claim identical(trace_method.time_of(trace, point), plan.boundary_time(boundary))
+  claim identical(trace_method.state_of(trace, point, rates), states[boundary])
+}
+
+// From a boundary that agrees with the serial run until the next one, each point's state is the one
+// that the serial run has after as many steps.
+pub proof fn trace_follows_serial_run<n>(
+  plan: Plan,
+  states: [[F64; n]],
+  rates: pure fn(F64, [F64; n]) -> [F64; n] uses nothing,
+  boundary: Int,
+  steps: Int,
+) {
+  require 0 <= boundary < states.size <= plan.slices + 1, 0 <= steps < plan.fine_steps_per_slice
+  require identical(
+    states[boundary],
+    method.problem_of(plan, states[0]).serial_state(boundary, rates),
+  )
+
+  spec point = boundary * plan.fine_steps_per_slice + steps
+  claim identical(
+    trace_method.state_of(Trace.new(plan, states), point, rates),
+    method.after_steps(method.problem_of(plan, states[0]).fine, 0, point, states[0], rates),
+  )
+}
+
 // A generic function is proved for any model with 1, 3 or 16 components. These add the other ways
 // of taking steps: eight joined lanes, and a model that's too large for lanes.
 pub fn run_6_components(
@@ -224,4 +286,14 @@ pub fn run_25_components(
 ) -> Outcome<25> fails NotFinite {
   _ = parareal.integrate_serially(plan, start, rates)
   parareal.integrate(plan, start, rates, options, scales)
+}
+
+// A reading uses no lanes, so its only other way is the large model's.
+pub fn read_25_components(
+  plan: Plan,
+  states: [[F64; 25]],
+  rates: pure fn(F64, [F64; 25]) -> [F64; 25] uses nothing,
+  times: [F64],
+) -> List<[F64; 25]> fails TimeOutside | StateNotFinite {
+  parareal.states_at(plan, states, rates, times)
 }

@@ -158,6 +158,23 @@ pub spec fn after_step<n>(
   carried(state, weighted_sum(k1, k2, k3, k4), h / 6.0)
 }
 
+// The same, for a step that's on no grid.
+pub spec fn after_step_between<n>(
+  from: F64,
+  to: F64,
+  state: [F64; n],
+  rates: pure fn(F64, [F64; n]) -> [F64; n] uses nothing,
+) -> [F64; n] {
+  opaque
+
+  h = to - from
+  k1 = rates(from, state)
+  k2 = rates(h.mul_add(0.5, from), carried(state, k1, h / 2.0))
+  k3 = rates(h.mul_add(0.5, from), carried(state, k2, h / 2.0))
+  k4 = rates(to, carried(state, k3, h))
+  carried(state, weighted_sum(k1, k2, k3, k4), h / 6.0)
+}
+
 // start time + steps * step size
 pub spec fn time_after(grid: Grid, steps: F64) -> F64 {
   steps.mul_add(grid.step_size, grid.start_time)

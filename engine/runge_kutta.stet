@@ -98,12 +98,22 @@ pub fn step_between<n>(
   start: [F64; n],
   rates: pure fn(F64, [F64; n]) -> [F64; n] uses nothing,
 ) -> [F64; n] {
+  claim identical(
+    result,
+    if end_time == start_time {
+      start
+    } else {
+      method.after_step_between(start_time, end_time, start, rates)
+    },
+  )
+
   if end_time == start_time { return start }
 
   // Adding the whole step to the start could round past the end, where a model may have no answer.
   step_size = end_time - start_time
+  middle = step_size.mul_add(0.5, start_time)
   after_step(step_size, start, (part, stage) => {
-    rates(if part == 1.0 { end_time } else { part.mul_add(step_size, start_time) }, stage)
+    rates(if part == 0.0 { start_time } else if part == 0.5 { middle } else { end_time }, stage)
   })
 }
 

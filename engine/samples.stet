@@ -1,10 +1,13 @@
 // Reads a trace's states at times that the caller chooses.
 
+part proofs/samples
+
 import parallel
 import ./estimate { is_finite }
 import ./plan { StepNumber }
 import ./runge_kutta
 import ./trace as traces { Trace }
+import ./trace_method
 
 // The time at this index of the caller's list isn't finite, or is outside the history.
 pub data TimeOutside { index: Int, time: F64 }
@@ -34,7 +37,8 @@ pub fn states_at<n>(
     fail TimeOutside { index, time: times[index] }
   }
 
-  states = read_slices(trace, rates, times)
+  var states = List.filled(times.size, [0.0; n])
+  read_slices(trace, rates, times, edit states)
   if states.find_where(state => not is_finite(state)) is some(index) {
     fail StateNotFinite { index, time: times[index] }
   }
@@ -47,37 +51,95 @@ fn read_slices<n>(
   trace: Trace<n>,
   rates: pure fn(F64, [F64; n]) -> [F64; n] uses nothing,
   times: [F64],
-) -> List<[F64; n]> {
+  edit states: [[F64; n]],
+) {
+  require states.size == times.size
+
+  claim every i, time in times {
+    identical(states[i], trace_method.state_for(trace, time, rates))
+  }
+
   var requests = parallel.filled_by(times.size, index => {
     Request { index, time: times[index], point: trace.point_for(times[index]) }
   })
 
+  spec unsorted = requests
   requests.sort_by_int(request => request.point)
   by_slice = requests.chunks_by(request => request.point / trace.grid.steps_per_slice)
-  answers = parallel.map(by_slice, group => read_slice(trace, rates, group))
+  answers = parallel.map(by_slice, group => {
+    read_in_turn(trace, rates, group.map(request => request.time))
+  })
 
-  var states = List.filled(times.size, [0.0; n])
-  for g, group in by_slice {
-    for k, request in group { states[request.index] = answers[g][k] }
+  prove every g, group in by_slice {
+    answers[g].size == group.size and every k, request in group {
+      request.index < times.size
+        and identical(answers[g][k], states_for(trace, times, rates)[request.index])
+    }
   }
 
-  states
+  for g, group in by_slice {
+    invariant states.size == times.size
+    invariant every done in 0..g {
+      are_answered(by_slice[done], states, states_for(trace, times, rates))
+    }
+
+    spec before = states
+    for k, request in group {
+      invariant states.size == times.size
+      invariant every i in 0..states.size {
+        identical(states[i], before[i]) or identical(states[i], states_for(trace, times, rates)[i])
+      }
+
+      invariant every done in 0..k {
+        identical(states[group[done].index], states_for(trace, times, rates)[group[done].index])
+      }
+
+      fits = request.index < states.size and k < answers[g].size
+
+      // The test below stays, since a user's build doesn't repeat this proof.
+      prove fits
+      if not fits { panic("the answers don't match the requests") }
+
+      states[request.index] = answers[g][k]
+    }
+  }
+
+  proof groups_lose_nothing(
+    requests,
+    trace.grid.steps_per_slice,
+    states,
+    states_for(trace, times, rates),
+  )
+  proof order_loses_nothing(unsorted, requests, states, states_for(trace, times, rates))
 }
 
-// Answers one slice's requests, which are in order, in one pass. The pass never goes on from a
-// shorter step, so no request can disturb another.
-fn read_slice<n>(
+// Reads some times on one core. Each goes on from the last one's point if that's on its way, so one
+// slice's times, in order, take one pass. None goes on from a shorter step, so none disturbs
+// another.
+fn read_in_turn<n>(
   trace: Trace<n>,
   rates: pure fn(F64, [F64; n]) -> [F64; n] uses nothing,
-  requests: [Request],
+  times: [F64],
 ) -> List<[F64; n]> {
-  slice = requests[0].point / trace.grid.steps_per_slice
-  var point = trace.grid.steps_before(slice), state = trace.boundary_states[slice]
+  claim result.size == times.size and every i, time in times {
+    identical(result[i], trace_method.state_for(trace, time, rates))
+  }
+
+  var reached: StepNumber = 0, state = trace.boundary_states[0]
   var answers = List<[F64; n]>()
-  for request in requests {
-    state = runge_kutta.advance(trace.grid, point, request.point - point, state, rates)
-    point = request.point
-    answers.push(runge_kutta.step_between(trace.time_of(point), request.time, state, rates))
+  for time in times {
+    invariant identical(state, trace_method.state_of(trace, reached, rates))
+
+    point = trace.point_for(time)
+    boundary = point / trace.grid.steps_per_slice
+    first = trace.grid.steps_before(boundary)
+    if not (first <= reached <= point) {
+      (reached, state) = (first, trace.boundary_states[boundary])
+    }
+
+    state = runge_kutta.advance(trace.grid, reached, point - reached, state, rates)
+    reached = point
+    answers.push(runge_kutta.step_between(trace.time_of(point), time, state, rates))
   }
 
   answers

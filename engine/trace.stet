@@ -2,6 +2,7 @@
 // Points are numbered from 0, and only those at boundaries are kept.
 
 import ./plan as plans { Grid, Plan, StepNumber }
+import ./trace_method
 
 pub data Trace<n> { grid: Grid, end_time: F64, boundary_states: [[F64; n]] }
   where 1 <= boundary_states.size <= grid.slices + 1
@@ -16,18 +17,27 @@ pub fn Trace.last_point<n>(self) -> StepNumber { @grid.steps_before(@boundary_st
 
 // The steps may fall short of the plan's end by rounding, but its last boundary doesn't.
 pub inline fn Trace.time_of<n>(self, point: StepNumber) -> F64 {
+  claim identical(result, trace_method.time_of(self, point))
+
   if point == @grid.steps_before(@grid.slices) { @end_time } else { @grid.time_after(F64(point)) }
 }
 
 // Whether a time is in the history. A NaN isn't.
 pub fn Trace.covers<n>(self, time: F64) -> Bool {
+  claim result == trace_method.is_in_history(self, time)
+
   (first, last) = (@time_of(0), @time_of(@last_point()))
   first <= time <= last or last <= time <= first
 }
 
 // The last point that isn't past a time in the history. Dividing by the step size could miss it,
-// since times round, and many points may share one.
-pub fn Trace.point_for<n>(self, time: F64) -> StepNumber {
+// since times round, and many points may share one. It's inline so that a user's build, which reads
+// no claims, sees the result's range.
+pub inline fn Trace.point_for<n>(self, time: F64) -> StepNumber {
+  claim result <= trace_method.last_point(self)
+  claim result == 0 or not trace_method.is_past(self, result, time)
+  claim result == trace_method.last_point(self) or trace_method.is_past(self, result + 1, time)
+
   is_forward = @grid.start_time <= @end_time
   var low: StepNumber = 0, high = @last_point()
   while low < high {

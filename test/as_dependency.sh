@@ -10,15 +10,18 @@ cd "$folder/user"
 
 stet add "$package" stars/parareal > added.txt 2>&1
 cat added.txt
-grep -qF '`stars/parareal` has 2 calls of `panic`. ' added.txt
+grep -qF '`stars/parareal` has 3 calls of `panic`. ' added.txt
 
 # The package's own programs have no model of this size.
 cat > src/main.stet <<'END'
 import stars/parareal { Plan }
 
 fn main() {
-  outcome = parareal.integrate(Plan.new(0.0, 1.0, 100, 100, 2), [1.0; 7], (_, state) => state)
-  Console.print("{outcome is :converged(_)}")
+  plan = Plan.new(0.0, 1.0, 100, 100, 2)
+  :converged(history) = parareal.integrate(plan, [1.0; 7], (_, state) => state) else return
+  states = parareal.states_at(plan, history.states, (_, state) => state, [0.5, 0.25])
+  cycles = parareal.find_cycles(plan, history.states, (_, y) => y, (_, y) => y[0], level: 2.0)
+  Console.print("{states.size == 2 and cycles.is_empty()}")
 }
 END
 
