@@ -227,5 +227,15 @@ pub fn find_cycles<n>(
   require 1 <= states.size <= plan.slices + 1
   require level.is_finite()
 
+  spec trace = Trace.new(plan, states)
+  claim if succeeds {
+    curve = trace_method.curve_of(trace, rates, quantity, level)
+    curve.is_finite_in(0, curve.points.size) and curve.has_cycles(result)
+  }
+
+  claim if fails PointNotFinite { time } {
+    trace_method.curve_of(trace, rates, quantity, level).first_blows_up_at(time, 0)
+  }
+
   cycles.find(Trace.new(plan, states), rates, quantity, level)
 }

@@ -2,8 +2,10 @@
 
 import ./engine/method { Problem }
 import ./engine/trace as traces { Trace }
-import ./engine/trace_method
-import ./parareal { History, NotFinite, Options, Outcome, Plan, StateNotFinite, TimeOutside }
+import ./engine/trace_method { Curve }
+import ./parareal {
+  Cycle, History, NotFinite, Options, Outcome, Plan, PointNotFinite, StateNotFinite, TimeOutside,
+}
 
 // Runs one problem twice, with any options and scales for each run.
 pub fn run_twice<n>(
@@ -264,6 +266,54 @@ pub proof fn trace_follows_serial_run<n>(
   )
 }
 
+// A cycle hides no point outside its range, and no earlier point that's as high. It spans the
+// level, and its period isn't negative.
+pub proof fn cycles_hide_nothing(curve: Curve, found: [Cycle], index: Int) {
+  require curve.is_finite_in(0, curve.points.size), curve.has_cycles(found), 0 <= index < found.size
+
+  spec cycle = found[index]
+  spec rises = curve.rises(0, curve.points.size - 1)
+  claim cycle.lowest < curve.level <= cycle.highest and not (cycle.period < 0.0)
+  claim every k in rises[index]..rises[index + 1] {
+    cycle.lowest <= curve.points[k].value <= cycle.highest
+  }
+
+  claim every k in rises[index]..curve.highest_point(rises[index], rises[index + 1]) {
+    curve.points[k].value < cycle.highest
+  }
+
+  uppers = curve.rises(0, curve.points.size - 1)
+  rises_cross_the_level(curve, curve.points.size - 1)
+  extremes_bound_each(curve, uppers[index], uppers[index + 1])
+}
+
+proof fn rises_cross_the_level(curve: Curve, to: Int) {
+  require to < curve.points.size
+  decreases to
+  claim every k in curve.rises(0, to) {
+    curve.points[k - 1].value < curve.level <= curve.points[k].value
+  }
+
+  if to > 0 { rises_cross_the_level(curve, to - 1) }
+}
+
+proof fn extremes_bound_each(curve: Curve, first: Int, end: Int) {
+  require first < end, 0 <= first, end <= curve.points.size
+  require every k in first..end { curve.points[k].value.is_finite() }
+  decreases end - first
+
+  spec top = curve.highest_point(first, end)
+  claim every k in first..end {
+    curve.points[curve.lowest_point(first, end)].value
+      <= curve.points[k].value
+      <= curve.points[top].value
+  }
+
+  claim every k in first..top { curve.points[k].value < curve.points[top].value }
+
+  if end > first + 1 { extremes_bound_each(curve, first, end - 1) }
+}
+
 // A generic function is proved for any model with 1, 3 or 16 components. These add the other ways
 // of taking steps: eight joined lanes, and a model that's too large for lanes.
 pub fn run_6_components(
@@ -294,6 +344,9 @@ pub fn read_25_components(
   states: [[F64; 25]],
   rates: pure fn(F64, [F64; 25]) -> [F64; 25] uses nothing,
   times: [F64],
-) -> List<[F64; 25]> fails TimeOutside | StateNotFinite {
+  quantity: pure fn(F64, [F64; 25]) -> F64 uses nothing,
+  level: F64,
+) -> List<[F64; 25]> fails PointNotFinite | TimeOutside | StateNotFinite {
+  _ = parareal.find_cycles(plan, states, rates, quantity, level)
   parareal.states_at(plan, states, rates, times)
 }

@@ -1,10 +1,13 @@
 // Finds the cycles of a quantity along a trace. Each slice is tallied by itself, and the tallies
 // are then joined in order.
 
+part proofs/cycles
+
 import parallel
 import ./estimate { is_finite }
 import ./runge_kutta
 import ./trace as traces { Trace }
+import ./trace_method { Curve, curve_of }
 
 // A cycle runs from one rise to the next. Its points begin with the upper point of its own rise,
 // and end with the lower point of the next.
@@ -50,14 +53,45 @@ pub fn find<n>(
   quantity: pure fn(F64, [F64; n]) -> F64 uses nothing,
   level: F64,
 ) -> List<Cycle> fails PointNotFinite {
+  claim if succeeds {
+    curve = curve_of(trace, rates, quantity, level)
+    curve.is_finite_in(0, curve.points.size) and curve.has_cycles(result)
+  }
+
+  claim if fails PointNotFinite { time } {
+    curve_of(trace, rates, quantity, level).first_blows_up_at(time, 0)
+  }
+
   tallies = parallel.filled_by(trace.boundary_states.size, boundary => {
     tally_from(boundary, trace, rates, quantity, level)
   })
 
   var total = Tally {}
-  for tally in tallies {
+  for boundary, tally in tallies {
+    invariant total.describes(curve_of(trace, rates, quantity, level), 0, point_of(trace, boundary))
+      or (boundary == 0 and identical(total, Tally {}))
+    invariant boundary == 0
+      or curve_of(trace, rates, quantity, level).is_finite_in(0, point_of(trace, boundary) + 1)
+
+    spec earlier = total
+    prove tally.describes(
+      curve_of(trace, rates, quantity, level),
+      point_of(trace, boundary),
+      point_of(trace, boundary + 1),
+    )
     match tally {
-      :whole(later) => total.join(later)
+      :whole(later) => {
+        total.join(later)
+        proof tallies_join(
+          curve_of(trace, rates, quantity, level),
+          earlier,
+          later,
+          total,
+          0,
+          point_of(trace, boundary),
+          point_of(trace, boundary + 1),
+        )
+      }
       :not_finite_at(time) => fail PointNotFinite { time }
     }
   }
@@ -79,6 +113,12 @@ fn tally_from<n>(
 ) -> SliceTally {
   require boundary < trace.boundary_states.size
 
+  claim result.describes(
+    curve_of(trace, rates, quantity, level),
+    point_of(trace, boundary),
+    point_of(trace, boundary + 1),
+  )
+
   first = trace.grid.steps_before(boundary)
   var state = trace.boundary_states[boundary]
   var previous =
@@ -88,15 +128,24 @@ fn tally_from<n>(
 
   last = trace.grid.steps_before(boundary + 1)
   for point in first + 1..last + 1 {
+    invariant identical(state, trace_method.state_of(trace, point - 1, rates))
+    invariant previous.is_at(curve_of(trace, rates, quantity, level), point - 1)
+    invariant tally.describes(curve_of(trace, rates, quantity, level), first, point - 1)
+    invariant curve_of(trace, rates, quantity, level).is_finite_in(first, point)
+
     state = if point < last {
       runge_kutta.advance(trace.grid, point - 1, 1, state, rates)
     } else {
       trace.boundary_states[boundary + 1]
     }
 
+    prove identical(state, trace_method.state_of(trace, point, rates))
     time = trace.time_of(point)
     next = measure(time, state, quantity) else return :not_finite_at(time)
+    prove next.is_at(curve_of(trace, rates, quantity, level), point)
+    spec earlier = tally
     tally.add_point(previous, next, level)
+    proof tally_grows(curve_of(trace, rates, quantity, level), earlier, tally, first, point)
     previous = next
   }
 
@@ -129,7 +178,12 @@ fn Tally.add_rise(edit self, time: F64) {
 }
 
 fn Tally.join(edit self, later: Tally) {
-  for rise in later.rises {
+  claim @has_joined(old self, later, later.rises.size)
+  claim identical(@rest, (old self).rest_after(later.rises.size).followed_by(later.rest))
+
+  for k, rise in later.rises {
+    invariant @has_joined(old self, later, k) and identical(@rest, (old self).rest_after(k))
+
     @rest = @rest.followed_by(rise.before)
     @add_rise(rise.time)
   }
