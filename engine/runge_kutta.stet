@@ -3,6 +3,7 @@
 
 part proofs/runge_kutta
 
+import hint
 import ./method
 import ./plan { Grid, StepNumber, max_steps }
 
@@ -107,6 +108,9 @@ pub fn step_between<n>(
     },
   )
 
+  // Inlined, its stages would stay on the stack beneath `advance`'s, and a large state wouldn't
+  // fit.
+  hint.no_inline()
   if end_time == start_time { return start }
 
   // Adding the whole step to the start could round past the end, where a model may have no answer.
