@@ -45,6 +45,8 @@ outcome = parareal.integrate(plan, [1.0, 0.0], (time, state) => {
 | `Plan.new(…)` | The times, slices and steps. It fails with a `PlanError` for a time that isn't finite, a count below 1, or more than 2^52 steps. |
 | `integrate(plan, start, rates, options, scales)` | The last two may be left out. Returns `:converged(history)` or `:stopped_early(history)`. It fails with `NotFinite` if its rounds get as far as a boundary where the serial run has a NaN or an infinity. That takes a round for each slice before it, and a run that stops sooner may return a shorter history. |
 | `integrate_serially(plan, start, rates)` | The accurate integrator's boundary states, found on one core. |
+| `states_at(plan, states, rates, times)` | The state at each of your times, from a history's states or the serial run's. |
+| `find_cycles(plan, states, rates, quantity, level)` | Each `Cycle` of a quantity, with its `rise_time`, `period`, `lowest`, `highest` and `time_of_highest`. |
 | `Options` | `tolerance` (1e-9, and 0.0 runs every round), `max_rounds` (none) and `may_group_slices` (true). |
 | `History` | The boundaries' `times` and `states`, the number of `rounds`, and the `last_change`. |
 | `Star` | A one-shell star, whose state is `[radius, velocity, heat]`. models/star.stet has its equations. |
@@ -54,6 +56,52 @@ A round's change is the most that it moved any component at any boundary, as a f
 Your model is also asked about states that are only guesses, so have it return NaN, and not panic, for one that it can't handle. Runge-Kutta doesn't suit a stiff model.
 
 A state can have up to about 800,000 components. States are kept on the stack, which overflows before 900,000, or sooner if your model keeps large arrays of its own.
+
+### The light curve and its cycles
+You don't need more slices to see between the boundaries. Pass a history's states, with the plan and the model that it was run with.
+
+```stet
+import stars/parareal { Plan, Star }
+
+fn rates(_time: F64, state: [F64; 3]) -> [F64; 3] { Star {}.rates(state) }
+
+fn light(_time: F64, state: [F64; 3]) -> F64 { Star.luminosity(state) }
+
+fn main() {
+  plan = Plan.new(0.0, 31_415.9, 1000, 50_000, 320)
+  :converged(history) = parareal.integrate(plan, Star.nudged(0.01), rates) else {
+    Console.print("not converged")
+    return
+  }
+
+  times = [20_000.5, 7.85, 31_410.62]
+  for k, state in parareal.states_at(plan, history.states, rates, times) {
+    Console.print("light {light(times[k], state).to_fixed(4)} at {times[k]}")
+  }
+
+  for cycle in parareal.find_cycles(plan, history.states, rates, light, level: 1.0) {
+    range = "{cycle.lowest.to_fixed(4)} to {cycle.highest.to_fixed(4)}"
+    Console.print("period {cycle.period.to_fixed(4)}, light {range}")
+  }
+}
+```
+
+Both calls read the history's *trace*, which has a point at the start and after each fine step, up to the history's last boundary. At a boundary, the point is the history's own time and state. Inside a slice, it's where accurate steps lead from the state at that slice's start. "First", "next", "last" and "past" follow the run's direction, which may be backward. The history may be converged, stopped early or short, or the serial run's states.
+
+**The trace jumps at boundaries that aren't settled.** After k rounds, only the first k slices are. Past those, a slice's steps needn't lead to the next boundary's state. In a history that stopped early the jumps can be large, and one can add a rise, hide one, or be a cycle's lowest or highest point. A history that converged without running every round has them too, though they're small. The serial run has none.
+
+`states_at` takes times in any order, with repeats, and answers in your order.
+- A time takes the last point that isn't past it. If it's that point's time, you get exactly that point's state, and otherwise one shorter accurate step leads from there to your time.
+- It fails with `TimeOutside`, before any step, for a time that isn't finite or is outside the history. Otherwise it fails with `StateNotFinite` if a state that you'd get isn't finite. Each has the `index` and `time` of the first such entry.
+- Many times in one slice cost one pass through it, and a slice with none costs no steps.
+
+`find_cycles` takes a quantity, which is a function of the time and the state, and a finite level.
+- A *rise* is where one point's value is below the level and the next one's is at or above it. Its time is where the straight line between them meets the level.
+- A cycle runs from one rise to the next. Its points begin with the upper point of its own rise, and end with the lower point of the next. What comes before the first rise or after the last isn't a cycle.
+- A period is never negative. If several points are highest, `time_of_highest` is the first one's.
+- It fails with `PointNotFinite`, which has the `time` of the first point whose state or value isn't finite.
+
+Both share the slices among all cores. Their memory grows with the slices, times and cycles, and never with the steps.
 
 ### Giving a scale
 A scale is in its component's own units, and a move matters if it's at least the tolerance times the scale. Give one where a component's size is a poor guide:
@@ -114,7 +162,7 @@ That prints `the state at boundary 892 isn't finite`.
 ## Speed
     stet build demo/main.stet -o tmp/demo && tmp/demo
 
-The demo takes 50 million fine steps through about 5,000 cycles, and draws the star's light curve. On four cores with AVX-512, it converges in 5 rounds and 0.27 s, against 1.8 s for the serial run. `STET_CORES` limits the number of threads.
+The demo takes 50 million fine steps through about 5,000 cycles, and draws the light of the last whole one, with its period and range. On four cores with AVX-512, it converges in 5 rounds and 0.27 s, against 1.8 s for the serial run. `STET_CORES` limits the number of threads.
 
     stet build bench/main.stet -o tmp/bench && tmp/bench long
 
@@ -133,6 +181,8 @@ Each core runs several slices at once in vector lanes, and the other cores keep 
 - **Use at least 16 slices for each core, and at least 64 in all.** A core runs 16 at once for a model with up to 4 components, and 8 for one with up to 24. That makes the star's steps 9 times as fast, and the chain's twice as fast. Without lanes, you need more cores than rounds to beat the serial run.
 - **Write the model in plain arithmetic,** over arrays and loops of fixed size. Lanes gain little or nothing if it calls `pow`, indexes a List, or loops over every pair of many components. For such a model, set `may_group_slices: false`, above all if you have fewer than 32 slices for each core.
 
+On four cores, reading the history under "The light curve and its cycles" takes about a quarter of the serial run's time, whether for its 5,028 cycles or for 100,000 times. That's 0.3 s each, on a machine where the serial run takes 1.2 s. Readings don't use lanes.
+
 ## What's proved, and what's tested
 engine/method.stet defines parareal and Runge-Kutta plainly, with no threads, lanes or overlap. The claims on `integrate` say that the tuned code gives its answers, bit for bit.
 
@@ -146,7 +196,14 @@ Proved for any model with 1, 3, 6, 16 or 25 components, which covers each way of
 - `integrate` fails only if the serial run isn't finite, and only if its rounds get that far. Both name the first such boundary. So a forecast that blows up is never a failure.
 - `Plan.new` refuses just the plans that its errors describe.
 
-The package's loops are proved to end, and its indexes and sums to be in range. `stet add` reports two calls of `panic`, which are proved never to be reached. Your own model may still panic or never return, and memory may run out.
+engine/trace_method.stet defines the trace and its readings a point at a time. These are proved for any model with 1, 3 or 16 components (and the claims on the two calls for 25 too), and for every plan, history, list of times, quantity and level:
+- At a boundary, the trace has the history's own time and state. Through a slice that starts where the serial run's does, it has the serial run's states, bit for bit.
+- Each state from `states_at` is a point's own, or one shorter step from it, and never depends on the other times. That point is the start or isn't past the time, and the next one is past it, if there is one. That no later point would do is only tested.
+- `states_at` fails just when a time is outside the history or its state isn't finite. It names the first such entry, and a bad time comes before any bad state.
+- `find_cycles` gives all the cycles that one walk along the whole trace would, in order, bit for bit. It fails just when a point isn't finite, with the first one's time.
+- A cycle's points are all within its range, which spans the level. None before its highest point is as high, and its period isn't negative.
+
+The package's loops are proved to end, and its indexes and sums to be in range. `stet add` reports three calls of `panic`, which are proved never to be reached. Your own model may still panic or never return, and memory may run out.
 
 Where the proofs stop:
 - A model of another size runs the same code, but isn't proved unless you add it to proved.stet. Your own build doesn't repeat the proofs.
@@ -158,12 +215,17 @@ Only tested:
 - The steps and boundaries are evenly spaced, from exactly the plan's start to its end. The model is never asked about a time outside them, even in a round that's begun and then dropped (tests/time_range.tests).
 - A built program's results have the same bits on 1, 2, 3 and 4 threads (test/threads.sh), and with real vector instructions (test/bench.sh). The script asks for 7 and 16 too, but gets no more threads than the machine has CPUs, and it has only been run on four.
 - With scales, two long runs that each have a component that's little more than rounding take 2 and 5 rounds, with the same bits on 1, 2, 3 and 4 threads (test/scaled.sh).
-- The accurate steps are really shared between threads (test/sharing.sh).
+- A long history's cycles, states and failures have the same bits on 1, 2, 3 and 4 threads, and each reading takes less than twice the serial run's CPU time (test/light_curve.sh).
+- The accurate steps of a run or a reading are really shared between threads (test/sharing.sh).
+- Readings have the same bits as plain ones that list every point, even where points share a time (tests/trace_agreement.tests).
+- `states_at` takes no step before it fails for a bad time, or in a slice with no times (tests/states_at.tests).
+- A rise's time is between its two points (engine/cycles.tests).
 - Outcomes have the same bits as a second plain parareal's, which is written apart from engine/method.stet, and is really run (tests/plain.tests).
 - A slice in which the forecast reaches a NaN or an infinity costs at most two more rounds, for one model (tests/blown_forecast.tests).
 - The integrator agrees with the textbook's and with exact solutions. The star has its predicted period and amplitude.
-- 200 times the steps take no more memory, to within half a megabyte (test/memory.sh).
+- 200 times the steps take no more memory, in a run or a reading, to within half a megabyte (test/memory.sh).
 - The demo's 50 million steps converge in at most 6 rounds to the serial history, within a minute (test/demo.sh).
-- The three whole programs on this page run as they're shown (test/readme.sh).
+- A state of 800,000 components can be run and read (test/large_state.sh).
+- The four whole programs on this page run as they're shown (test/readme.sh).
 
-Checked at run time: that a tolerance isn't negative or NaN, that `max_rounds` isn't negative, that `scales` has an entry for each component or is empty, that each scale is finite and above zero, and that `boundary_time` is given one of the plan's boundaries. Each panics otherwise. A bad scale does so before a step is taken (test/refusals.sh).
+Checked at run time: that a tolerance isn't negative or NaN, that `max_rounds` isn't negative, that `scales` has an entry for each component or is empty, that each scale is finite and above zero, that `boundary_time` is given one of the plan's boundaries, that a reading is given at least one state and no more than its plan has boundaries, and that a level is finite. Each panics otherwise. A bad scale, history or level does so before a step is taken (test/refusals.sh and test/reading_refusals.sh).
