@@ -107,6 +107,7 @@ fn advance_in_groups<n, lanes>(
 
   bounds = group_bounds<lanes>(states.size)
   parallel.parts(edit states, bounds, (k, edit group) => {
+    // The invariants below index both lists.
     invariant states.size == old states.size
 
     // The earlier groups are done, and the rest are untouched.

@@ -69,6 +69,7 @@ inline fn run<n>(
 
   var state = start
   for step in 0..steps {
+    // The state is the method's, after the steps so far.
     invariant identical(state, method.after_steps(grid, first_step, step, start, rates))
 
     // A step's number is the same float wherever the run began, since these sums don't round.

@@ -101,7 +101,6 @@ proof fn tallies_join(
 
   rises_join(curve, from, middle, to)
   (rises, later_rises) = (curve.rises(from, to), curve.rises(middle, to))
-  prove curve.is_finite_in(from, to + 1)
   extremes_join(
     curve,
     start_before(rises, rises.size, from),
@@ -142,7 +141,4 @@ proof fn tally_grows(curve: Curve, earlier: Tally, tally: Tally, from: Int, to: 
   require earlier.describes(curve, from, to - 1), tally.has_added(earlier, curve, to)
   require curve.points[to].is_finite()
   claim tally.describes(curve, from, to)
-
-  rises = curve.rises(from, to)
-  extremes_join(curve, start_before(rises, rises.size, from), to, to + 1)
 }
