@@ -3,7 +3,6 @@
 
 part proofs/runge_kutta
 
-import hint
 import ./method
 import ./plan { Grid, StepNumber, max_steps }
 
@@ -94,7 +93,10 @@ inline fn take_step<n>(
 
 // The state at `end_time`, after one step that's on no grid. With no time to cross, it takes no
 // step.
-pub fn step_between<n>(
+//
+// As a `simd` function it has a stack frame of its own. Inlined, its stages would stay beneath
+// `run_large`'s, and the largest state wouldn't fit.
+pub simd fn step_between<n>(
   start_time: F64,
   end_time: F64,
   start: [F64; n],
@@ -109,9 +111,6 @@ pub fn step_between<n>(
     },
   )
 
-  // Inlined, its stages would stay on the stack beneath `advance`'s, and a large state wouldn't
-  // fit.
-  hint.no_inline()
   if end_time == start_time { return start }
 
   // Adding the whole step to the start could round past the end, where a model may have no answer.
