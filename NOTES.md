@@ -1,10 +1,10 @@
 # Notes
 
 ## Open questions about the spec
-None.
+- Are 8,192 slices too many for a plan that's made from totals? It has to have 32 for each core, and SPEC.md wants the same boundaries on any number of threads, so the count can't come from the machine. It's 32 for each of the 256 cores that Stet can use at most. That's no slower for the star, but a large state takes more memory, and a run that needs every round takes longer. A smaller fixed number would cost less there, and give a large machine fewer than 32 a core.
 
 ## Rules that must always hold
-1. I get the same boundaries, states, round count and last change, bit for bit, on any number of threads, with scales or without.
+1. I get the same boundaries, states, round count and last change, bit for bit, on any number of threads, with scales or without, whether I count the slices or have them chosen.
 2. Each round makes one more slice agree with the accurate integrator run serially, and no later round disturbs it. Running every round gives me the serial result.
 3. A run is called converged only if its last change was below my tolerance, or it ran every round. Any other run says that it stopped early.
 4. The number of rounds that I'm told is the number that ran, and is never more than I allowed.
@@ -16,8 +16,11 @@ None.
 10. The state that I get for a time never depends on which other times I ask for.
 11. Through the slices that agree with the serial run, the trace is the serial run's, bit for bit.
 12. A reading's memory grows with the slices, times and cycles, and never with the steps.
+13. A plan that's made from totals never has fewer steps of either kind than I asked for.
+14. It gives the same answers, bit for bit, as a plan that I make with its counts.
 
 ## Other rules
+- A plan that's made from totals has 8,192 slices on any machine, or as many as the smaller total if that's less. Each total is shared equally among them, rounded up, and the limit of 2^52 steps applies after that.
 - Time may run backward, and a plan may span no time at all.
 - The first and last boundaries are exactly the plan's start and end, and the model is never asked about a time outside them.
 - The forecast isn't a round. With `max_rounds: 0`, a run returns the forecast, as stopped early.
