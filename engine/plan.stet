@@ -4,6 +4,11 @@
 // A step is located by a float that counts half steps too, and past this that would round.
 pub const max_steps = 1 << 52
 
+// A plan that's made from totals has this many slices, if it has the steps for them. That's 32 for
+// each of the 256 cores that Stet can use at most. Counting the machine's own cores would give each
+// machine different boundaries and answers.
+const ample_slices = 32 * 256
+
 pub type Count = Int where 1 <= it <= max_steps
 
 // A grid's steps are numbered from 0, through all of its slices.
@@ -71,6 +76,15 @@ pub fn Plan.new(
   if max(fine_steps_per_slice, coarse_steps_per_slice) > max_steps / slices { fail :too_many_steps }
 
   Plan { start_time, end_time, slices, fine_steps_per_slice, coarse_steps_per_slice }
+}
+
+// Plans a history from its total numbers of steps, with enough slices to keep any machine busy.
+// Each total is shared equally among the slices, rounded up to whole steps.
+pub fn Plan.from_totals(start_time: F64, end_time: F64, fine_steps: Int, coarse_steps: Int) -> Plan
+    fails PlanError {
+  // A total below 1 gets one slice, so that it reaches `Plan.new` as it is, and is refused there.
+  slices = min(fine_steps, coarse_steps).clamp(1, ample_slices)
+  Plan.new(start_time, end_time, slices, fine_steps.ceil_div(slices), coarse_steps.ceil_div(slices))
 }
 
 // The time of a boundary. Boundary 0 is the start, and slice k runs from boundary k to k + 1.
