@@ -4,7 +4,28 @@ import ./engine/method { Problem }
 import ./engine/trace as traces { Trace }
 import ./engine/trace_method { Curve }
 import ./parareal {
-  Cycle, History, NotFinite, Options, Outcome, Plan, PointNotFinite, StateNotFinite, TimeOutside,
+  Cycle, History, NotFinite, Options, Outcome, Plan, PlanError, PointNotFinite, StateNotFinite,
+  TimeOutside,
+}
+
+// Makes a plan from totals, and then another with that plan's counts.
+pub fn plan_both_ways(
+  start_time: F64,
+  end_time: F64,
+  fine_steps: Int,
+  coarse_steps: Int,
+) -> (Plan, Plan?) fails PlanError {
+  // The second is never refused, and is the very same value. A run or a reading can't tell them
+  // apart, so it gives the same answers for both.
+  claim if succeeds { identical(result.1, result.0) }
+
+  chosen = Plan.from_totals(start_time, end_time, fine_steps, coarse_steps)
+  (fine, coarse) = (chosen.fine_steps_per_slice, chosen.coarse_steps_per_slice)
+  counted = Plan.new(start_time, end_time, chosen.slices, fine, coarse) catch _ {
+    return (chosen, none)
+  }
+
+  (chosen, counted)
 }
 
 // Runs one problem twice, with any options and scales for each run.

@@ -58,11 +58,19 @@ pub fn Plan.new(
   fine_steps_per_slice: Int,
   coarse_steps_per_slice: Int,
 ) -> Plan fails PlanError {
+  spec is_finite = (end_time - start_time).is_finite()
+  spec has_counts = min(slices, min(fine_steps_per_slice, coarse_steps_per_slice)) >= 1
+
   // A plan is refused only for the reasons that its errors give.
   claim succeeds
-    == ((end_time - start_time).is_finite()
-      and min(slices, min(fine_steps_per_slice, coarse_steps_per_slice)) >= 1
+    == (is_finite
+      and has_counts
       and slices * max(fine_steps_per_slice, coarse_steps_per_slice) <= 1 << 52)
+
+  // Of several reasons, the first in this order is given.
+  claim if fails :time_not_finite { not is_finite }
+  claim if fails :count_below_one { is_finite and not has_counts }
+  claim if fails :too_many_steps { is_finite and has_counts }
 
   claim if succeeds {
     identical((result.start_time, result.end_time), (start_time, end_time))
@@ -82,6 +90,30 @@ pub fn Plan.new(
 // Each total is shared equally among the slices, rounded up to whole steps.
 pub fn Plan.from_totals(start_time: F64, end_time: F64, fine_steps: Int, coarse_steps: Int) -> Plan
     fails PlanError {
+  spec is_finite = (end_time - start_time).is_finite()
+  spec wanted_slices = min(min(fine_steps, coarse_steps), 8192)
+  claim if succeeds {
+    is_finite
+      and identical((result.start_time, result.end_time), (start_time, end_time))
+      and result.slices == wanted_slices
+  }
+
+  // No step that was asked for is lost, and each slice gains less than one.
+  claim if succeeds {
+    0 <= result.slices * result.fine_steps_per_slice - fine_steps < result.slices
+      and 0 <= result.slices * result.coarse_steps_per_slice - coarse_steps < result.slices
+  }
+
+  // It's refused for the same reasons as a plan that's counted, and in the same order.
+  spec has_counts = min(fine_steps, coarse_steps) >= 1
+  claim if fails :time_not_finite { not is_finite }
+  claim if fails :count_below_one { is_finite and not has_counts }
+  claim if fails :too_many_steps {
+    is_finite
+      and has_counts
+      and wanted_slices * max(fine_steps, coarse_steps).ceil_div(wanted_slices) > 1 << 52
+  }
+
   // A total below 1 gets one slice, so that it reaches `Plan.new` as it is, and is refused there.
   slices = min(fine_steps, coarse_steps).clamp(1, ample_slices)
   Plan.new(start_time, end_time, slices, fine_steps.ceil_div(slices), coarse_steps.ceil_div(slices))
