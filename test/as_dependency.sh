@@ -21,7 +21,8 @@ fn main() {
   :converged(history) = parareal.integrate(plan, [1.0; 7], (_, state) => state) else return
   states = parareal.states_at(plan, history.states, (_, state) => state, [0.5, 0.25])
   cycles = parareal.find_cycles(plan, history.states, (_, y) => y, (_, y) => y[0], level: 2.0)
-  Console.print("{states.size == 2 and cycles.is_empty()}")
+  chosen = Plan.from_totals(0.0, 1.0, 10_000, states.size)
+  Console.print("{states.size == 2 and cycles.is_empty() and chosen.slices == 2}")
 }
 END
 
