@@ -20,7 +20,6 @@
 14. It gives the same answers, bit for bit, as a plan that I make with its counts.
 
 ## Other rules
-- A plan that's made from totals has 8,192 slices on any machine, or as many as the smaller total if that's less. Each total is shared equally among them, rounded up, and the limit of 2^52 steps applies after that.
 - Time may run backward, and a plan may span no time at all.
 - The first and last boundaries are exactly the plan's start and end, and the model is never asked about a time outside them.
 - The forecast isn't a round. With `max_rounds: 0`, a run returns the forecast, as stopped early.

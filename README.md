@@ -12,12 +12,11 @@ import stars/parareal { Options, Plan, Star }
 
 fn main() {
   star = Star {}
-  plan = Plan.new(
+  plan = Plan.from_totals(
     start_time: 0.0,
     end_time: 30_000.0,  // About 4,600 cycles.
-    slices: 1000,
-    fine_steps_per_slice: 50_000,
-    coarse_steps_per_slice: 300,
+    fine_steps: 50_000_000,
+    coarse_steps: 300_000,
   )
 
   options = Options { tolerance: 1e-9, max_rounds: 20 }
@@ -42,7 +41,8 @@ outcome = parareal.integrate(plan, [1.0, 0.0], (time, state) => {
 
 | Name | What it is |
 |-|-|
-| `Plan.new(…)` | The times, slices and steps. It fails with a `PlanError` for a time that isn't finite, a count below 1, or more than 2^52 steps. |
+| `Plan.from_totals(start_time, end_time, fine_steps, coarse_steps)` | A plan whose slices are chosen for you. It fails with a `PlanError` for a time that isn't finite, a count below 1, or more than 2^52 steps of either kind once they're rounded up, in that order. |
+| `Plan.new(start_time, end_time, slices, fine_steps_per_slice, coarse_steps_per_slice)` | A plan whose slices you count. It fails in the same ways. You can read those five fields from any plan. |
 | `integrate(plan, start, rates, options, scales)` | The last two may be left out. Returns `:converged(history)` or `:stopped_early(history)`. It fails with `NotFinite` if its rounds get as far as a boundary where the serial run has a NaN or an infinity. That takes a round for each slice before it, and a run that stops sooner may return a shorter history. |
 | `integrate_serially(plan, start, rates)` | The accurate integrator's boundary states, found on one core. |
 | `states_at(plan, states, rates, times)` | The state at each of your times, from a history's states or the serial run's. |
@@ -56,6 +56,15 @@ A round's change is the most that it moved any component at any boundary, as a f
 Your model is also asked about states that are only guesses, so have it return NaN, and not panic, for one that it can't handle. Runge-Kutta doesn't suit a stiff model.
 
 A state can have up to about 800,000 components. States are kept on the stack, which overflows before 900,000, or sooner if your model keeps large arrays of its own.
+
+### How the slices are chosen
+`Plan.from_totals` makes 8,192 slices, which is 32 for each of the 256 cores that Stet can use at most. It doesn't count your machine's cores, so you get the same plan and the same answers on any number of them. A slice needs a step of each kind, so if the smaller total is below 8,192, it's the number of slices.
+
+Each total is shared equally among the slices, rounded up to whole steps. So you get at least the steps that you asked for, and less than one more for each slice. The first example has 6,104 fine steps and 37 coarse ones in each slice. The result is an ordinary plan, just as if you'd given those counts to `Plan.new`.
+
+That many slices are no slower for the star than 128 are. Count fewer yourself, with `Plan.new`, in two cases:
+- **A large state.** A run keeps about three states for each slice. With 8,192 slices, that's 200 KB for each component, or 400 MB for 2,000 of them.
+- **A run that needs every round,** as with a tolerance of 0.0, or one that's stuck. There's a round for each slice. On four cores, every round of the star's 50 million steps takes 6 s in 128 slices, and over 3 minutes in 8,192.
 
 ### The light curve and its cycles
 You don't need more slices to see between the boundaries. Pass a history's states, with the plan and the model that it was run with.
@@ -178,7 +187,7 @@ Each core runs several slices at once in vector lanes, and the other cores keep 
 
 - **Watch the number of rounds.** Each one redoes nearly all of the fine steps. If there are many, add coarse steps: the forecast must keep the pulsation's phase through the whole history. If that doesn't help, the change may be down to rounding. Raise the tolerance, or give a scale to any component that's little more than rounding.
 - **Call it from a plain program.** In a server's request or a `tasks.isolated` call, Stet runs parallel loops on one core.
-- **Use at least 16 slices for each core, and at least 64 in all.** A core runs 16 at once for a model with up to 4 components, and 8 for one with up to 24. That makes the star's steps 9 times as fast, and the chain's twice as fast. Without lanes, you need more cores than rounds to beat the serial run.
+- **If you count the slices, use at least 16 for each core, and at least 64 in all.** A core runs 16 at once for a model with up to 4 components, and 8 for one with up to 24. That makes the star's steps 9 times as fast, and the chain's twice as fast. Without lanes, you need more cores than rounds to beat the serial run.
 - **Write the model in plain arithmetic,** over arrays and loops of fixed size. Lanes gain little or nothing if it calls `pow`, indexes a List, or loops over every pair of many components. For such a model, set `may_group_slices: false`, above all if you have fewer than 32 slices for each core.
 
 On four cores, reading the history under "The light curve and its cycles" takes about a quarter of the serial run's time, whether for its 5,028 cycles or for 100,000 times. That's 0.3 s each, on a machine where the serial run takes 1.2 s. Readings don't use lanes.
@@ -194,7 +203,11 @@ Proved for any model with 1, 3, 6, 16 or 25 components, which covers each way of
 - A run is `:converged` only if its change is below the tolerance or it ran every round, and it then has every boundary. It's `:stopped_early` only if it reached `max_rounds` with neither. It never reports more rounds than were allowed.
 - A history begins with your start, has the plan's `boundary_time` for each state, and holds no state with a NaN or an infinity.
 - `integrate` fails only if the serial run isn't finite, and only if its rounds get that far. Both name the first such boundary. So a forecast that blows up is never a failure.
-- `Plan.new` refuses just the plans that its errors describe.
+
+Proved for all times, counts and totals:
+- `Plan.new` and `Plan.from_totals` refuse just the plans that their errors describe, and give the first error that applies.
+- A plan from totals has 8,192 slices, or the smaller total if that's less. It has at least the steps of each kind that you asked for, and less than one more for each slice.
+- It's the very same value that `Plan.new` makes from its times and counts, so a run or a reading can't tell them apart.
 
 engine/trace_method.stet defines the trace and its readings a point at a time. These are proved for any model with 1, 3 or 16 components (and the claims on the two calls for 25 too), and for every plan, history, list of times, quantity and level:
 - At a boundary, the trace has the history's own time and state. Through a slice that starts where the serial run's does, it has the serial run's states, bit for bit.
@@ -214,6 +227,7 @@ Where the proofs stop:
 Only tested:
 - The steps and boundaries are evenly spaced, from exactly the plan's start to its end. The model is never asked about a time outside them, even in a round that's begun and then dropped (tests/time_range.tests).
 - A built program's results have the same bits on 1, 2, 3 and 4 threads (test/threads.sh), and with real vector instructions (test/bench.sh). The script asks for 7 and 16 too, but gets no more threads than the machine has CPUs, and it has only been run on four.
+- The star's 50 million steps, in a plan from totals, converge in at most 6 rounds, with the bits of its counted plan on 1, 2, 3 and 4 threads (test/from_totals.sh).
 - With scales, two long runs that each have a component that's little more than rounding take 2 and 5 rounds, with the same bits on 1, 2, 3 and 4 threads (test/scaled.sh).
 - A long history's cycles, states and failures have the same bits on 1, 2, 3 and 4 threads, and each reading takes less than twice the serial run's CPU time (test/light_curve.sh).
 - The accurate steps of a run or a reading are really shared between threads (test/sharing.sh).
