@@ -9,7 +9,7 @@
 3. A run is called converged only if its last change was below my tolerance, or it ran every round. Any other run says that it stopped early.
 4. The number of rounds that I'm told is the number that ran, and is never more than I allowed.
 5. I'm never handed a NaN or an infinity as a state. A forecast that blows up costs me time, and never the answer.
-6. Only boundary states are kept, so more steps cost me no more memory, and tens of millions of them take seconds.
+6. Only boundary states are kept, so more steps cost me no more memory, and tens of millions of them take seconds. A plan from totals gains boundaries with its smaller total, but only up to 8,192 slices.
 7. Scales decide only when a run stops. After the same number of rounds, I have the same states, bit for bit, with any scales or none.
 8. If a run converges without running every round, each move of a scaled component in its last round, divided by its scale, was below my tolerance.
 9. The states, cycles and failures that I read from a history are the same, bit for bit, on any number of threads.
