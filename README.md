@@ -193,36 +193,37 @@ Each core runs several slices at once in vector lanes, and the other cores keep 
 On four cores, reading the history under "The light curve and its cycles" takes about a quarter of the serial run's time, whether for its 5,028 cycles or for 100,000 times. That's 0.3 s each, on a machine where the serial run takes 1.2 s. Readings don't use lanes.
 
 ## What's proved, and what's tested
-engine/method.stet defines parareal and Runge-Kutta plainly, with no threads, lanes or overlap. The claims on `integrate` say that the tuned code gives its answers, bit for bit.
+engine/method.stet defines *the method*: parareal and Runge-Kutta, written plainly, with no threads or lanes. engine/trace_method.stet defines the trace and its readings, a point at a time. The proofs say that the tuned code gives their answers, bit for bit, for any model with 1, 3 or 16 components.
 
-Proved for any model with 1, 3, 6, 16 or 25 components, which covers each way of taking steps, and for every plan, start, option and scale. These are about calls that return or fail:
-- After k rounds, the first k slices end exactly where the serial run's do, which takes each accurate step once, in order. So running every round reproduces it.
-- Every state, and the last change, is the method's after the number of rounds that's reported. They don't depend on how the work was arranged.
-- A run stops at the first round whose change is below the tolerance. Such a change hides no larger move, in any component at any boundary (that's proved for 1, 3 and 16 components). So if a run converges without running every round, each move of a scaled component in its last round, divided by its scale, was below the tolerance.
-- Two runs that took the same number of rounds have the same states, whatever their scales (that's proved for 1, 3 and 16 components too).
+Proved of a run, for every plan, start, option and scale:
+- After k rounds, the first k slices end exactly where the serial run's do. So running every round reproduces the serial run, which takes each accurate step once, in order.
+- The states and the last change are the method's, after the number of rounds that's reported, however the work was arranged.
+- A run stops at the first round whose change is below the tolerance. That round moved no component, at any boundary, by as much as the tolerance times its scale, or else times its largest size.
+- Two runs that took the same number of rounds have the same states, whatever their scales.
 - A run is `:converged` only if its change is below the tolerance or it ran every round, and it then has every boundary. It's `:stopped_early` only if it reached `max_rounds` with neither. It never reports more rounds than were allowed.
 - A history begins with your start, has the plan's `boundary_time` for each state, and holds no state with a NaN or an infinity.
-- `integrate` fails only if the serial run isn't finite, and only if its rounds get that far. Both name the first such boundary. So a forecast that blows up is never a failure.
+- `integrate` and `integrate_serially` fail only if the serial run has a NaN or an infinity, and they name the first boundary that does. `integrate` fails only if its rounds get that far. So a forecast that blows up is never a failure.
 
-Proved for all times, counts and totals:
+Proved of a plan, for all times, counts and totals:
 - `Plan.new` and `Plan.from_totals` refuse just the plans that their errors describe, and give the first error that applies.
 - A plan from totals has 8,192 slices, or the smaller total if that's less. It has at least the steps of each kind that you asked for, and less than one more for each slice.
 - It's the very same value that `Plan.new` makes from its times and counts, so a run or a reading can't tell them apart.
 
-engine/trace_method.stet defines the trace and its readings a point at a time. These are proved for any model with 1, 3 or 16 components (and the claims on the two calls for 25 too), and for every plan, history, list of times, quantity and level:
-- At a boundary, the trace has the history's own time and state. Through a slice that starts where the serial run's does, it has the serial run's states, bit for bit.
-- Each state from `states_at` is a point's own, or one shorter step from it, and never depends on the other times. That point is the start or isn't past the time, and the next one is past it, if there is one. That no later point would do is only tested.
+Proved of a reading, for every plan, history, list of times, quantity and level:
+- At a boundary, the trace has the history's own time and state. If that's the serial run's state, the trace follows the serial run from there, bit for bit. It may still jump at the next boundary.
+- `states_at` finds where the trace reaches your time, and gives that point's state, or takes one shorter step from it. The other times never affect it. That it's the last such point, where several share a time, is only tested.
 - `states_at` fails just when a time is outside the history or its state isn't finite. It names the first such entry, and a bad time comes before any bad state.
 - `find_cycles` gives all the cycles that one walk along the whole trace would, in order, bit for bit. It fails just when a point isn't finite, with the first one's time.
-- A cycle's points are all within its range, which spans the level. None before its highest point is as high, and its period isn't negative.
+- Each of a cycle's points is between its `lowest` and its `highest`, and so is the level. `time_of_highest` is the first highest point's, and the period isn't negative.
 
-The package's loops are proved to end, and its indexes and sums to be in range. `stet add` reports three calls of `panic`, which are proved never to be reached. Your own model may still panic or never return, and memory may run out.
+The package's loops are proved to end, and its indexes and whole numbers to stay in range. `stet add` reports three calls of `panic`, which are proved never to be reached. The rules above are about calls that return or fail: your own model may still panic or never return, and memory may run out.
 
 Where the proofs stop:
-- A model of another size runs the same code, but isn't proved unless you add it to proved.stet. Your own build doesn't repeat the proofs.
+- **`:converged` doesn't prove that a history is near the serial run's.** After k rounds, only the first k slices are sure to be. With too few coarse steps, a run can converge and miss a pulsation that grows from almost nothing, or a blow-up that follows it. If in doubt, compare with `integrate_serially`.
+- A model of another size runs the same code, but isn't proved unless you add it to proved.stet. Your own build doesn't repeat the proofs. To cover each way of taking steps, runs are also proved to give the method's answers for 6 and 25 components, and readings for 25.
 - They assume that the standard library's parallel loops give a plain loop's result, and that the compiler is right.
-- They treat all NaNs as one, and say nothing of time, memory or accuracy.
-- The method takes its step sizes from the same code as the package, so that those fill the plan is only tested.
+- They treat all NaNs as one, and say nothing of time, memory, accuracy or how few rounds will do.
+- The method takes its step sizes from the same code as the package. That those steps fill the plan is only tested.
 
 Only tested:
 - The steps and boundaries are evenly spaced, from exactly the plan's start to its end. The model is never asked about a time outside them, even in a round that's begun and then dropped (tests/time_range.tests).
