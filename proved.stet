@@ -28,6 +28,26 @@ pub fn plan_both_ways(
   (chosen, counted)
 }
 
+// Runs any model in a plan from totals.
+pub fn run_from_totals<n>(
+  start_time: F64,
+  end_time: F64,
+  fine_steps: Int,
+  coarse_steps: Int,
+  start: [F64; n],
+  rates: pure fn(F64, [F64; n]) -> [F64; n] uses nothing,
+  options: Options,
+  scales: [F64?],
+) -> Outcome<n> fails PlanError | NotFinite {
+  // However long the history is, and however badly it settles, its rounds and states are few.
+  claim if succeeds {
+    history_of(result).rounds <= 256 and history_of(result).states.size <= 257
+  }
+
+  plan = Plan.from_totals(start_time, end_time, fine_steps, coarse_steps)
+  parareal.integrate(plan, start, rates, options, scales)
+}
+
 // Runs one problem twice, with any options and scales for each run.
 pub fn run_twice<n>(
   plan: Plan,
