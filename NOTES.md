@@ -1,7 +1,7 @@
 # Notes
 
 ## Open questions about the spec
-- Are 8,192 slices too many for a plan that's made from totals? It has to have 32 for each core, and SPEC.md wants the same boundaries on any number of threads, so the count can't come from the machine. It's 32 for each of the 256 cores that Stet can use at most. That's no slower for the star, but a large state takes more memory, and a run that needs every round takes longer. A smaller fixed number would cost less there, and give a large machine fewer than 32 a core.
+None.
 
 ## Rules that must always hold
 1. I get the same boundaries, states, round count and last change, bit for bit, on any number of threads, with scales or without, whether I count the slices or have them chosen.
@@ -9,15 +9,15 @@
 3. A run is called converged only if its last change was below my tolerance, or it ran every round. Any other run says that it stopped early.
 4. The number of rounds that I'm told is the number that ran, and is never more than I allowed.
 5. I'm never handed a NaN or an infinity as a state. A forecast that blows up costs me time, and never the answer.
-6. Only boundary states are kept, so more steps cost me no more memory, and tens of millions of them take seconds. A plan from totals gains boundaries with its smaller total, but only up to 8,192 slices.
+6. Only boundary states are kept, so more steps cost me no more memory, and tens of millions of them take seconds. A plan from totals gains boundaries with its smaller total, but only up to 256 slices.
 7. Scales decide only when a run stops. After the same number of rounds, I have the same states, bit for bit, with any scales or none.
 8. If a run converges without running every round, each move of a scaled component in its last round, divided by its scale, was below my tolerance.
 9. The states, cycles and failures that I read from a history are the same, bit for bit, on any number of threads.
 10. The state that I get for a time never depends on which other times I ask for.
 11. Through the slices that agree with the serial run, the trace is the serial run's, bit for bit.
 12. A reading's memory grows with the slices, times and cycles, and never with the steps.
-13. A plan that's made from totals never has fewer steps of either kind than I asked for.
-14. It gives the same answers, bit for bit, as a plan that I make with its counts.
+13. A plan that's made from totals never has more than 256 slices, or fewer steps of either kind than I asked for.
+14. It gives the same answers, bit for bit, as a plan that I make with its counts, on any number of threads.
 
 ## Other rules
 - Time may run backward, and a plan may span no time at all.

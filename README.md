@@ -58,13 +58,23 @@ Your model is also asked about states that are only guesses, so have it return N
 A state can have up to about 800,000 components. States are kept on the stack, which overflows before 900,000, or sooner if your model keeps large arrays of its own.
 
 ### How the slices are chosen
-`Plan.from_totals` makes 8,192 slices, which is 32 for each of the 256 cores that Stet can use at most. It doesn't count your machine's cores, so you get the same plan and the same answers on any number of them. A slice needs a step of each kind, so if the smaller total is below 8,192, it's the number of slices.
+`Plan.from_totals` makes 256 slices. It doesn't count your machine's cores, so you get the same plan and the same answers on any number of them. A slice needs a step of each kind, so if the smaller total is below 256, it's the number of slices.
 
-Each total is shared equally among the slices, rounded up to whole steps. So you get at least the steps that you asked for, and less than one more for each slice. The first example has 6,104 fine steps and 37 coarse ones in each slice. The result is an ordinary plan, just as if you'd given those counts to `Plan.new`.
+Each total is shared equally among the slices, rounded up to whole steps. So you get at least the steps that you asked for, and less than one more for each slice. The first example has 195,313 fine steps and 1,172 coarse ones in each slice. The result is an ordinary plan, just as if you'd given those counts to `Plan.new`.
 
-That many slices are no slower for the star than 128 are. Count fewer yourself, with `Plan.new`, in two cases:
-- **A large state.** A run keeps about three states for each slice. With 8,192 slices, that's 200 KB for each component, or 400 MB for 2,000 of them.
-- **A run that needs every round,** as with a tolerance of 0.0, or one that's stuck. There's a round for each slice. On four cores, every round of the star's 50 million steps takes 6 s in 128 slices, and over 3 minutes in 8,192.
+You may do better to count the slices yourself, with `Plan.new`:
+- **More, on a machine with many cores.** A core runs up to 16 slices at once, so 256 of them may give work to only 16 cores. "Speed" says how many to use. That follows from how the work is shared, and nothing has been timed on more than four cores.
+- **Fewer, for a large state.** A run keeps about three states for each slice. With 256 slices, that's 6 KB for each component, or 130 MB for 20,000 of them.
+- **Fewer, for a run that takes many rounds,** as with a tolerance of 0.0, or a star that grows from a tremor, has little friction or is stuck. There can be a round for each slice, and the serial run may then be faster still.
+
+These are median times on four cores, from 0 to 31,415.9, with 50 million fine steps, 320,000 coarse ones and the default options. The nudge is 0.01 unless it's given.
+
+| Star | From totals | In 64 slices | Serial run |
+|-|-|-|-|
+| The usual one | 5 rounds, 0.3 s | 5 rounds, 0.3 s | 1.7 s |
+| `heat_exchange: 0.001`, nudged by 1e-9 | 75 rounds, 3.6 s | 22 rounds, 1.3 s | 1.6 s |
+| `friction: 0.02` | 256 rounds, 4.1 s | 64 rounds, 2.8 s | 1.7 s |
+| The doomed one, under "When a run is stuck" | Fails after 7.1 s | Fails after 4.7 s | Fails after 1.5 s |
 
 ### The light curve and its cycles
 You don't need more slices to see between the boundaries. Pass a history's states, with the plan and the model that it was run with.
@@ -206,8 +216,9 @@ Proved of a run, for every plan, start, option and scale:
 
 Proved of a plan, for all times, counts and totals:
 - `Plan.new` and `Plan.from_totals` refuse just the plans that their errors describe, and give the first error that applies.
-- A plan from totals has 8,192 slices, or the smaller total if that's less. It has at least the steps of each kind that you asked for, and less than one more for each slice.
+- A plan from totals has 256 slices, or the smaller total if that's less. It has at least the steps of each kind that you asked for, and less than one more for each slice.
 - It's the very same value that `Plan.new` makes from its times and counts, so a run or a reading can't tell them apart.
+- A history from such a plan has at most 256 rounds and 257 states, for any model with 1, 3 or 16 components.
 
 Proved of a reading, for every plan, history, list of times, quantity and level:
 - At a boundary, the trace has the history's own time and state. If that's the serial run's state, the trace follows the serial run from there, bit for bit. It may still jump at the next boundary.
@@ -229,6 +240,7 @@ Only tested:
 - The steps and boundaries are evenly spaced, from exactly the plan's start to its end. The model is never asked about a time outside them, even in a round that's begun and then dropped (tests/time_range.tests).
 - A built program's results have the same bits on 1, 2, 3 and 4 threads (test/threads.sh), and with real vector instructions (test/bench.sh). The script asks for 7 and 16 too, but gets no more threads than the machine has CPUs, and it has only been run on four.
 - The star's 50 million steps, in a plan from totals, converge in at most 6 rounds, with the bits of its counted plan on 1, 2, 3 and 4 threads (test/from_totals.sh).
+- In plans from totals, three stars that are slow to settle reach their known radii in at most 10, 90 and 256 rounds, and the doomed star fails where its serial run does (test/hard_stars.sh). A state of 20,000 components takes less than 200 MB (test/many_components.sh).
 - With scales, two long runs that each have a component that's little more than rounding take 2 and 5 rounds, with the same bits on 1, 2, 3 and 4 threads (test/scaled.sh).
 - A long history's cycles, states and failures have the same bits on 1, 2, 3 and 4 threads, and each reading takes less than twice the serial run's CPU time (test/light_curve.sh).
 - The accurate steps of a run or a reading are really shared between threads (test/sharing.sh).

@@ -4,10 +4,10 @@
 // A step is located by a float that counts half steps too, and past this that would round.
 pub const max_steps = 1 << 52
 
-// A plan that's made from totals has this many slices, if it has the steps for them. That's 32 for
-// each of the 256 cores that Stet can use at most. Counting the machine's own cores would give each
-// machine different boundaries and answers.
-const ample_slices = 32 * 256
+// A plan that's made from totals has this many slices, if it has the steps for them. More would
+// keep more cores busy, but each slice costs memory, and may cost a round. Counting the machine's
+// own cores would give each machine different boundaries and answers.
+const max_chosen_slices = 256
 
 pub type Count = Int where 1 <= it <= max_steps
 
@@ -86,12 +86,12 @@ pub fn Plan.new(
   Plan { start_time, end_time, slices, fine_steps_per_slice, coarse_steps_per_slice }
 }
 
-// Plans a history from its total numbers of steps, with enough slices to keep any machine busy.
-// Each total is shared equally among the slices, rounded up to whole steps.
+// Plans a history from its total numbers of steps, in 256 slices, or the smaller total if that's
+// less. Each total is shared equally among the slices, rounded up to whole steps.
 pub fn Plan.from_totals(start_time: F64, end_time: F64, fine_steps: Int, coarse_steps: Int) -> Plan
     fails PlanError {
   spec is_finite = (end_time - start_time).is_finite()
-  spec wanted_slices = min(min(fine_steps, coarse_steps), 8192)
+  spec wanted_slices = min(min(fine_steps, coarse_steps), 256)
   claim if succeeds {
     is_finite
       and identical((result.start_time, result.end_time), (start_time, end_time))
@@ -115,7 +115,7 @@ pub fn Plan.from_totals(start_time: F64, end_time: F64, fine_steps: Int, coarse_
   }
 
   // A total below 1 gets one slice, so that it reaches `Plan.new` as it is, and is refused there.
-  slices = min(fine_steps, coarse_steps).clamp(1, ample_slices)
+  slices = min(fine_steps, coarse_steps).clamp(1, max_chosen_slices)
   Plan.new(start_time, end_time, slices, fine_steps.ceil_div(slices), coarse_steps.ceil_div(slices))
 }
 

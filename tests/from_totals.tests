@@ -50,11 +50,12 @@ test "one coarse step makes one slice" {
   expect counts_of(plan) == (1, 1000, 1) and last_state(plan, 6) == "2.718282"
 }
 
-test "the slices stop growing at 8,192" {
-  expect counts_of(Plan.from_totals(0.0, 1.0, 16_384, 8191)) == (8191, 3, 1)
-  expect counts_of(Plan.from_totals(0.0, 1.0, 16_384, 8192)) == (8192, 2, 1)
-  expect counts_of(Plan.from_totals(0.0, 1.0, 16_384, 8193)) == (8192, 2, 2)
-  expect counts_of(Plan.from_totals(0.0, 1.0, 1 << 52, 1 << 52)) == (8192, 1 << 39, 1 << 39)
+test "the slices stop growing at 256" {
+  expect counts_of(Plan.from_totals(0.0, 1.0, 1000, 255)) == (255, 4, 1)
+  expect counts_of(Plan.from_totals(0.0, 1.0, 1000, 256)) == (256, 4, 1)
+  expect counts_of(Plan.from_totals(0.0, 1.0, 1000, 257)) == (256, 4, 2)
+  expect counts_of(Plan.from_totals(0.0, 1.0, 50_000_000, 320_000)) == (256, 195_313, 1250)
+  expect counts_of(Plan.from_totals(0.0, 1.0, 1 << 52, 1 << 52)) == (256, 1 << 44, 1 << 44)
 }
 
 test "a total below one is refused, even if the other is too large" {

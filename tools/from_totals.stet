@@ -6,7 +6,7 @@ import parareal { Options, Plan, Star }
 
 fn main() {
   plan = match Env.args().first() else "" {
-    "counted" => Plan.new(0.0, 31_415.9, 8192, 6104, 40)
+    "counted" => Plan.new(0.0, 31_415.9, 256, 195_313, 1250)
     else => Plan.from_totals(0.0, 31_415.9, fine_steps: 50_000_000, coarse_steps: 320_000)
   }
 
