@@ -51,7 +51,13 @@ outcome = parareal.integrate(plan, [1.0, 0.0], (time, state) => {
 | `History` | The boundaries' `times` and `states`, the number of `rounds`, and the `last_change`. |
 | `Star` | A one-shell star, whose state is `[radius, velocity, heat]`. models/star.stet has its equations. |
 
-A round's change is the most that it moved any component at any boundary, as a fraction of that component's scale, if you gave one, or else of its largest size in the history. The tolerance limits that change. It isn't a bound on the error, and says nothing of whether the fine steps are short enough. Without scales, a small tremor on a large value can be missed, even if it later grows.
+A round's change is the most that it moved any component at any boundary, as a fraction of that component's scale, if you gave one, or else of its largest size in the history. The tolerance limits that change. It isn't a bound on the error, and says nothing of whether the fine steps are short enough.
+
+**A converged history can be wrong where a pulsation is faint** against its component's largest size or scale, and everywhere after that if it grows again. A run can't tell a faint pulsation from rounding for certain. So with too few coarse steps, it can lose one that dies down and comes back, or a small tremor on a large value, and still be `:converged`.
+- **A rule of thumb:** Use about 60 coarse steps a cycle. With 6, runs have lost their pulsation altogether.
+- **A cheap check:** Run again with twice the coarse steps, and compare what you'll use, whether that's the states or the cycles. If they differ, don't trust the first run.
+
+Neither is a guarantee, and two runs can lose the same pulsation. To be sure, compare with `integrate_serially`.
 
 Your model is also asked about states that are only guesses, so have it return NaN, and not panic, for one that it can't handle. Runge-Kutta doesn't suit a stiff model.
 
@@ -107,7 +113,9 @@ fn main() {
 
 Both calls read the history's *trace*, which has a point at the start and after each fine step, up to the history's last boundary. At a boundary, the point is the history's own time and state. Inside a slice, it's where accurate steps lead from the state at that slice's start. "First", "next", "last" and "past" follow the run's direction, which may be backward. The history may be converged, stopped early or short, or the serial run's states.
 
-**The trace jumps at boundaries that aren't settled.** After k rounds, only the first k slices are. Past those, a slice's steps needn't lead to the next boundary's state. In a history that stopped early the jumps can be large, and one can add a rise, hide one, or be a cycle's lowest or highest point. A history that converged without running every round has them too, though they're small. The serial run has none.
+**The trace jumps at boundaries that aren't settled.** After k rounds, only the first k slices are. Past those, a slice's steps needn't lead to the next boundary's state. In a history that stopped early the jumps can be large, and one can add a rise, hide one, or be a cycle's lowest or highest point. A history that converged without running every round has them too. The serial run has none.
+
+**A converged history's jumps are small only against each component's largest size or scale,** since that's what the tolerance measures by. They can be as large as what's left of a faint pulsation. There the history can be wrong, with false or missing cycles, and so can everything after it if the pulsation grows again. With 8 coarse steps a cycle, a dying spring gained several false cycles. So use about 60 coarse steps a cycle, and check by running again with twice the coarse steps and comparing the cycles. Neither is a guarantee.
 
 `states_at` takes times in any order, with repeats, and answers in your order.
 - A time takes the last point that isn't past it. If it's that point's time, you get exactly that point's state, and otherwise one shorter accurate step leads from there to your time.
@@ -125,7 +133,7 @@ Both share the slices among all cores. Their memory grows with the slices, times
 ### Giving a scale
 A scale is in its component's own units, and a move matters if it's at least the tolerance times the scale. Give one where a component's size is a poor guide:
 - **A component that's little more than rounding** never settles against its own size, so every round is run. Give it the size that it would have if it mattered.
-- **A small tremor on a large value** is overlooked. Give a scale that's small enough for the tremor to count. One of 1e-10 on a value of 1 is missed at the default tolerance, and caught with a scale of 0.001.
+- **A small tremor on a large value** is overlooked. Give a scale that's small enough for the tremor to count. One of 1e-10 on a value of 1 can be missed at the default tolerance, and caught with a scale of 0.001.
 
 This star barely moves. With a scale for its velocity it takes 2 rounds, and without one it takes all 1,000.
 
@@ -241,6 +249,7 @@ Only tested:
 - A built program's results have the same bits on 1, 2, 3 and 4 threads (test/threads.sh), and with real vector instructions (test/bench.sh). The script asks for 7 and 16 too, but gets no more threads than the machine has CPUs, and it has only been run on four.
 - The star's 50 million steps, in a plan from totals, converge in at most 6 rounds, with the bits of its counted plan on 1, 2, 3 and 4 threads (test/from_totals.sh).
 - In plans from totals, three stars that are slow to settle reach their known radii in at most 10, 90 and 256 rounds, and the doomed star fails where its serial run does (test/hard_stars.sh). A state of 20,000 components takes less than 200 MB (test/many_components.sh).
+- With 60 coarse steps a cycle, a pulsation that revives and one that grows from a tremor are within 1e-6 of their serial runs, and one that dies has the right cycles. With 6 or 8, each goes wrong, and a run with twice as many shows it (test/faint_pulsations.sh).
 - With scales, two long runs that each have a component that's little more than rounding take 2 and 5 rounds, with the same bits on 1, 2, 3 and 4 threads (test/scaled.sh).
 - A long history's cycles, states and failures have the same bits on 1, 2, 3 and 4 threads, and each reading takes less than twice the serial run's CPU time (test/light_curve.sh).
 - The accurate steps of a run or a reading are really shared between threads (test/sharing.sh).
