@@ -8,16 +8,16 @@ stet new "$folder/user" tool empty > /dev/null
 cd "$folder/user"
 stet add "$package" stars/parareal > /dev/null 2>&1
 
-cat > src/main.stet <<'END'
+cat > template.txt <<'END'
 import stars/parareal { Plan }
 
-const size = 800_000
+const size = SIZE
 
 fn main() {
   plan = Plan.new(0.0, 1.0, 4, 10, 1)
-  :converged(history) = parareal.integrate(plan, [1.0; size], decay) else return
-  states = parareal.states_at(plan, history.states, decay, [0.93, 0.11, 0.51, 0.3])
-  cycles = parareal.find_cycles(plan, history.states, decay, (t, y) => (30.0 * t).sin() * y[7], 0.0)
+  :converged(history) = parareal.integrate(plan, [1.0; size], MODEL) else return
+  states = parareal.states_at(plan, history.states, MODEL, [0.93, 0.11, 0.51, 0.3])
+  cycles = parareal.find_cycles(plan, history.states, MODEL, (t, y) => (30.0 * t).sin() * y[7], 0.0)
   Console.print("{states[0][size - 1].to_fixed(6)} {cycles.size}")
 }
 
@@ -26,9 +26,30 @@ fn decay(_time: F64, state: [F64; size]) -> [F64; size] {
   for edit rate in rates { rate = -rate }
   rates
 }
+
+fn diffusion(_time: F64, state: [F64; size]) -> [F64; size] {
+  var rates = [0.0; size]
+  for i in 0..size {
+    left = if i > 0 { state[i - 1] } else { 0.0 }
+    right = if i + 1 < size { state[i + 1] } else { 0.0 }
+    rates[i] = left + right - 2.0 * state[i]
+  }
+
+  rates
+}
 END
 
-stet build src/main.stet -o tmp/large
-for threads in 1 4; do
-  test "$(STET_CORES=$threads timeout 60 tmp/large)" = "0.394554 3"
-done
+# Takes a model, its last component at time 0.93, a size, and any flag for the build.
+check() {
+  echo "$*"
+  sed "s/MODEL/$1/; s/SIZE/$3/" template.txt > src/main.stet
+  stet build src/main.stet $4 -o tmp/large
+  for threads in 1 4; do
+    test "$(STET_CORES=$threads timeout 60 tmp/large)" = "$2 3"
+  done
+}
+
+check decay 0.394554 800000
+check diffusion 0.539469 800000
+check decay 0.394554 800000 --dev
+check diffusion 0.539469 800000 --dev
