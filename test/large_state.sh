@@ -1,5 +1,6 @@
 #!/bin/sh
-# The largest state that README.md allows fits on the stack, in a run and in both readings.
+# The largest state that README.md allows for each kind of build fits on the stack, in each kind of
+# run and in both readings.
 set -e
 package=$PWD
 folder=$(mktemp -d)
@@ -19,6 +20,15 @@ fn main() {
   states = parareal.states_at(plan, history.states, MODEL, [0.93, 0.11, 0.51, 0.3])
   cycles = parareal.find_cycles(plan, history.states, MODEL, (t, y) => (30.0 * t).sin() * y[7], 0.0)
   Console.print("{states[0][size - 1].to_fixed(6)} {cycles.size}")
+
+  serial = parareal.integrate_serially(plan, [1.0; size], MODEL)
+  Console.print("{serial.size} serial states")
+
+  // This has enough coarse steps for a sweep to overlap the reruns. It blows up so as to end soon.
+  overlapped = Plan.new(0.0, 1e60, 400, 3, 40)
+  _ = parareal.integrate(overlapped, [1.0; size], MODEL) catch failure {
+    Console.print("{failure}")
+  }
 }
 
 fn decay(_time: F64, state: [F64; size]) -> [F64; size] {
@@ -45,11 +55,26 @@ check() {
   sed "s/MODEL/$1/; s/SIZE/$3/" template.txt > src/main.stet
   stet build src/main.stet $4 -o tmp/large
   for threads in 1 4; do
-    test "$(STET_CORES=$threads timeout 60 tmp/large)" = "$2 3"
+    STET_CORES=$threads timeout 60 tmp/large > large.txt
+    printf '%s\n' "$2 3" '5 serial states' "the state at boundary 1 isn't finite" | diff - large.txt
   done
 }
 
+# Prints the limit in README.md's row for a kind of build.
+limit_for() {
+  sed -n "s/^| $1[^|]* | \([0-9,]*\) |$/\1/p" "$package/README.md" | tr -d , | grep . ||
+    { echo "README.md gives no limit for: $1" >&2; exit 1; }
+}
+
+development=$(limit_for 'A development build')
+test "$development" -ge 400000
+check decay 0.394554 "$development" --dev
+check diffusion 0.539469 "$development" --dev
+
+ordinary=$(limit_for 'An ordinary build')
+test "$ordinary" -ge 750000
+check decay 0.394554 "$ordinary"
+check diffusion 0.539469 "$ordinary"
+
+# The decay needs less stack, and its users may rely on this size.
 check decay 0.394554 800000
-check diffusion 0.539469 800000
-check decay 0.394554 800000 --dev
-check diffusion 0.539469 800000 --dev
