@@ -18,6 +18,7 @@ None.
 12. A reading's memory grows with the slices, times and cycles, and never with the steps.
 13. A plan that's made from totals never has more than 256 slices, or fewer steps of either kind than I asked for.
 14. It gives the same answers, bit for bit, as a plan that I make with its counts, on any number of threads.
+15. A state within README.md's limit for my kind of build can be run and read.
 
 ## Other rules
 - Time may run backward, and a plan may span no time at all.

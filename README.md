@@ -61,7 +61,14 @@ Neither is a guarantee, and two runs can lose the same pulsation. To be sure, co
 
 Your model is also asked about states that are only guesses, so have it return NaN, and not panic, for one that it can't handle. Runge-Kutta doesn't suit a stiff model.
 
-A state can have up to about 800,000 components. States are kept on the stack, which overflows before 900,000, or sooner if your model keeps large arrays of its own.
+States are kept on the stack, so the largest that you can run and read depends on the kind of build.
+
+| Build | Components |
+|-|-|
+| A development build, as from `stet run` or `stet build --dev` | 400,000 |
+| An ordinary build, from `stet build` or `stet release` | 750,000 |
+
+Those limits are for a model whose only array is the rates that it returns, such as a decay or a diffusion. They leave little to spare, so expect less if your model, your quantity or the calling code keeps large arrays besides that and the start. A state that doesn't fit stops the program with "Depth".
 
 ### How the slices are chosen
 `Plan.from_totals` makes 256 slices. It doesn't count your machine's cores, so you get the same plan and the same answers on any number of them. A slice needs a step of each kind, so if the smaller total is below 256, it's the number of slices.
@@ -261,7 +268,7 @@ Only tested:
 - The integrator agrees with the textbook's and with exact solutions. The star has its predicted period and amplitude.
 - 200 times the steps take no more memory, in a run or a reading, to within half a megabyte (test/memory.sh).
 - The demo's 50 million steps converge in at most 6 rounds to the serial history, within a minute (test/demo.sh).
-- A state of 800,000 components can be run and read (test/large_state.sh).
+- A decay and a diffusion can be run and read with 400,000 components under `stet build --dev`, and with 750,000 under `stet build` (test/large_state.sh).
 - The four whole programs on this page run as they're shown (test/readme.sh).
 
 Checked at run time: that a tolerance isn't negative or NaN, that `max_rounds` isn't negative, that `scales` has an entry for each component or is empty, that each scale is finite and above zero, that `boundary_time` is given one of the plan's boundaries, that a reading is given at least one state and no more than its plan has boundaries, and that a level is finite. Each panics otherwise. A bad scale, history or level does so before a step is taken (test/refusals.sh and test/reading_refusals.sh).
