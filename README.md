@@ -252,7 +252,7 @@ Where the proofs stop:
 - The method takes its step sizes from the same code as the package. That those steps fill the plan is only tested.
 
 Only tested:
-- The steps and boundaries are evenly spaced, from exactly the plan's start to its end. The model is never asked about a time outside them, even in a round that's begun and then dropped (tests/time_range.tests).
+- The steps and boundaries are evenly spaced, from exactly the plan's start to its end. The model is never asked about a time outside them, even in a round that's begun and then dropped (test/unit/time_range.tests).
 - A built program's results have the same bits on 1, 2, 3 and 4 threads (test/threads.sh), and with real vector instructions (test/bench.sh). The script asks for 7 and 16 too, but gets no more threads than the machine has CPUs, and it has only been run on four.
 - The star's 50 million steps, in a plan from totals, converge in at most 6 rounds, with the bits of its counted plan on 1, 2, 3 and 4 threads (test/from_totals.sh).
 - In plans from totals, three stars that are slow to settle reach their known radii in at most 10, 90 and 256 rounds, and the doomed star fails where its serial run does (test/hard_stars.sh). A state of 20,000 components takes less than 200 MB (test/many_components.sh).
@@ -260,11 +260,11 @@ Only tested:
 - With scales, two long runs that each have a component that's little more than rounding take 2 and 5 rounds, with the same bits on 1, 2, 3 and 4 threads (test/scaled.sh).
 - A long history's cycles, states and failures have the same bits on 1, 2, 3 and 4 threads, and each reading takes less than twice the serial run's CPU time (test/light_curve.sh).
 - The accurate steps of a run or a reading are really shared between threads (test/sharing.sh).
-- Readings have the same bits as plain ones that list every point, even where points share a time (tests/trace_agreement.tests).
-- `states_at` takes no step before it fails for a bad time, or in a slice with no times (tests/states_at.tests).
+- Readings have the same bits as plain ones that list every point, even where points share a time (test/unit/trace_agreement.tests).
+- `states_at` takes no step before it fails for a bad time, or in a slice with no times (test/unit/states_at.tests).
 - A rise's time is between its two points (engine/cycles.tests).
-- Outcomes have the same bits as a second plain parareal's, which is written apart from engine/method.stet, and is really run (tests/plain.tests).
-- A slice in which the forecast reaches a NaN or an infinity costs at most two more rounds, for one model (tests/blown_forecast.tests).
+- Outcomes have the same bits as a second plain parareal's, which is written apart from engine/method.stet, and is really run (test/unit/plain.tests).
+- A slice in which the forecast reaches a NaN or an infinity costs at most two more rounds, for one model (test/unit/blown_forecast.tests).
 - The integrator agrees with the textbook's and with exact solutions. The star has its predicted period and amplitude.
 - 200 times the steps take no more memory, in a run or a reading, to within half a megabyte (test/memory.sh).
 - The demo's 50 million steps converge in at most 6 rounds to the serial history, within a minute (test/demo.sh).

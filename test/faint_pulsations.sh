@@ -3,7 +3,7 @@
 # and one that dies.
 set -e
 mkdir -p tmp
-stet build tools/faint_pulsations.stet -o tmp/faint_pulsations
+stet build test_programs/faint_pulsations.stet -o tmp/faint_pulsations
 
 run() { timeout 120 tmp/faint_pulsations "$@"; }
 

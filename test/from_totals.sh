@@ -3,7 +3,7 @@
 # cycles. On any number of threads, it has the bits of a plan that's made with its counts.
 set -e
 mkdir -p tmp
-stet build tools/from_totals.stet -o tmp/from_totals
+stet build test_programs/from_totals.stet -o tmp/from_totals
 
 timeout 60 tmp/from_totals counted > tmp/from_totals.counted.txt
 for threads in 1 2 3 4; do

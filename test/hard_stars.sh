@@ -3,7 +3,7 @@
 # counts its rounds, which don't depend on the machine.
 set -e
 mkdir -p tmp
-stet build tools/hard_stars.stet -o tmp/hard_stars
+stet build test_programs/hard_stars.stet -o tmp/hard_stars
 timeout 120 tmp/hard_stars > tmp/hard_stars.txt
 cat tmp/hard_stars.txt
 

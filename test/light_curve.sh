@@ -3,7 +3,7 @@
 # the same on any number of threads.
 set -e
 mkdir -p tmp
-stet build tools/light_curve.stet -o tmp/light_curve
+stet build test_programs/light_curve.stet -o tmp/light_curve
 
 STET_CORES=1 timeout 60 tmp/light_curve > tmp/light_curve.1.txt 2> tmp/light_curve.log
 cat tmp/light_curve.log

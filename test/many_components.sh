@@ -2,7 +2,7 @@
 # In a plan from totals, a state of 20,000 components takes less than 200 MB.
 set -e
 mkdir -p tmp
-stet build tools/many_components.stet -o tmp/many_components
+stet build test_programs/many_components.stet -o tmp/many_components
 timeout 120 tmp/many_components > tmp/many_components.txt
 cat tmp/many_components.txt
 

@@ -3,7 +3,7 @@
 # million steps, and 2 million for the larger models, so keeping even a byte for each would show.
 set -e
 mkdir -p tmp
-stet build tools/memory.stet -o tmp/memory
+stet build test_programs/memory.stet -o tmp/memory
 
 for threads in 1 4; do
   STET_CORES=$threads timeout 60 tmp/memory > tmp/memory.txt

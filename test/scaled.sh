@@ -3,7 +3,7 @@
 # 1,000. The states, rounds and last change are the same on any number of threads.
 set -e
 mkdir -p tmp
-stet build tools/scaled.stet -o tmp/scaled
+stet build test_programs/scaled.stet -o tmp/scaled
 
 STET_CORES=1 timeout 60 tmp/scaled > tmp/scaled.1.txt
 grep ' rounds, ' tmp/scaled.1.txt

@@ -9,7 +9,7 @@ if [ "$(nproc)" -lt 2 ]; then
 fi
 
 mkdir -p tmp
-stet build tools/sharing.stet -o tmp/sharing
+stet build test_programs/sharing.stet -o tmp/sharing
 STET_CORES=2 timeout 60 tmp/sharing > tmp/sharing.txt
 cat tmp/sharing.txt
 

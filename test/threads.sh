@@ -3,7 +3,7 @@
 # parallel loops in order, so only a built program can show this.
 set -e
 mkdir -p tmp
-stet build tools/histories.stet -o tmp/histories
+stet build test_programs/histories.stet -o tmp/histories
 
 STET_CORES=1 tmp/histories > tmp/histories.1.txt
 test "$(grep -c ' rounds, change ' tmp/histories.1.txt)" = 8

@@ -1,6 +1,6 @@
 // Compares both readings with their plain versions, and with the serial run.
 
-import ../parareal { Cycle, Plan }
+import ../../parareal { Cycle, Plan }
 import ./plain_trace
 import ./readings { bits_of, states_after }
 

@@ -1,6 +1,6 @@
 // Compares the package with the plain version of its method.
 
-import ../parareal { NotFinite, Options, Outcome, Plan, Star }
+import ../../parareal { NotFinite, Options, Outcome, Plan, Star }
 import ./plain
 
 // Every bit of an outcome.

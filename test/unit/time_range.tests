@@ -1,7 +1,7 @@
 // A model may have no answer outside its plan, as when it reads from a table of measurements.
 
-import ../engine/bands
-import ../parareal { Options, Plan }
+import ../../engine/bands
+import ../../parareal { Options, Plan }
 
 // A driven spring. It panics where it has no answer, since a NaN would go unseen in a round that's
 // begun and then dropped.

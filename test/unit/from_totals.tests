@@ -1,4 +1,4 @@
-import ../parareal { History, Options, Plan }
+import ../../parareal { History, Options, Plan }
 import ./readings { bits_of }
 
 // A plan's slices, and the fine and coarse steps in each.

@@ -1,4 +1,4 @@
-import ../parareal { Cycle, Plan, find_cycles }
+import ../../parareal { Cycle, Plan, find_cycles }
 import ./readings { square, states_after }
 
 fn still(_time: F64, _state: [F64; 1]) -> [F64; 1] { [0.0] }

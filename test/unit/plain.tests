@@ -1,8 +1,8 @@
 // Parareal at its plainest: one slice at a time, and one round after another. However the package
 // arranges that work, it has to give these answers, bit for bit.
 
-import ../engine/plan as plans { Grid }
-import ../parareal { History, NotFinite, Options, Outcome, Plan }
+import ../../engine/plan as plans { Grid }
+import ../../parareal { History, NotFinite, Options, Outcome, Plan }
 
 pub fn integrate<n>(
   plan: Plan,

@@ -1,6 +1,6 @@
 // What the tests of both readings share.
 
-import ../parareal { Options, Plan }
+import ../../parareal { Options, Plan }
 
 // A history's states after at most so many rounds.
 pub fn states_after<n>(

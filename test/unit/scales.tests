@@ -1,6 +1,6 @@
 // Scales say what size of move matters in a component, and so when a run stops.
 
-import ../parareal { History, Options, Outcome, Plan }
+import ../../parareal { History, Options, Outcome, Plan }
 
 // Each component's rate is the component itself.
 fn grow<n>(start: [F64; n], scales: [F64?], max_rounds: Size? = none) -> Outcome<n> {

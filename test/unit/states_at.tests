@@ -1,4 +1,4 @@
-import ../parareal { Plan, StateNotFinite, TimeOutside, states_at }
+import ../../parareal { Plan, StateNotFinite, TimeOutside, states_at }
 import ./readings { bits_of, square, states_after }
 
 fn growth(_time: F64, state: [F64; 1]) -> [F64; 1] { state }

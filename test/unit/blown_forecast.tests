@@ -1,6 +1,6 @@
 // A forecast that blows up in a few slices costs a few rounds, wherever those slices are.
 
-import ../parareal { History, Options, Plan }
+import ../../parareal { History, Options, Plan }
 
 const slices = 48
 

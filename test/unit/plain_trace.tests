@@ -1,8 +1,8 @@
 // Both readings at their plainest, from a list of every point. However the package arranges that
 // work, it has to give these answers, bit for bit.
 
-import ../engine/plan as plans
-import ../parareal { Cycle, Plan, PointNotFinite, StateNotFinite, TimeOutside }
+import ../../engine/plan as plans
+import ../../parareal { Cycle, Plan, PointNotFinite, StateNotFinite, TimeOutside }
 import ./plain
 
 pub data Point<n> { time: F64, state: [F64; n] }
