@@ -1,4 +1,5 @@
-fn spring(_time: F64, state: [F64; 2]) -> [F64; 2] { [state[1], -state[0]] }
+import ./test/support/answers { bits_of, converged, history_in, largest_gap }
+import ./test/support/models { pendulum, spring, usual_star }
 
 // Steady growth, in a model that has no answer after a given time.
 fn undefined_after(last_time: F64, time: F64) -> [F64; 1] {
@@ -32,30 +33,6 @@ test "a serial run names the first boundary that isn't finite" {
   }
 }
 
-// A forced, damped pendulum. Its rates depend on the time, so a slice run out of place shows.
-fn pendulum(time: F64, state: [F64; 2]) -> [F64; 2] {
-  [state[1], 0.5 * time.cos() - state[0].sin() - 0.1 * state[1]]
-}
-
-fn Outcome.history<n>(self) -> History<n> {
-  match self {
-    :converged(history) | :stopped_early(history) => history
-  }
-}
-
-fn bits<n>(states: [[F64; n]]) -> List<List<u64>> { states.map(state => state.map(x => x.bits())) }
-
-fn largest_gap<n>(a: [[F64; n]], b: [[F64; n]]) -> F64 {
-  require a.size == b.size
-
-  var gap = 0.0
-  for k in 0..a.size {
-    for i in 0..n { gap = max(gap, (a[k][i] - b[k][i]).abs()) }
-  }
-
-  gap
-}
-
 type Few = Int where 1 <= it <= 12
 
 test "each round brings one more slice into exact agreement" (
@@ -69,17 +46,16 @@ test "each round brings one more slice into exact agreement" (
   serial = integrate_serially(plan, start, pendulum)
   for rounds in 0..=slices {
     outcome = integrate(plan, start, pendulum, Options { tolerance: 0.0, max_rounds: rounds })
-    history = outcome.history()
+    history = history_in(outcome)
     expect history.rounds == rounds and (outcome is :converged(_)) == (rounds == slices)
-    expect bits(history.states[..=rounds]) == bits(serial[..=rounds])
+    expect bits_of(history.states[..=rounds]) == bits_of(serial[..=rounds])
   }
 }
 
 test "a run stops at the first round whose change is below the tolerance" {
   tolerance = each(1e-2, 1e-6, 1e-10)
   plan = Plan.new(0.0, 40.0, 20, 40, 4)
-  :converged(history) =
-    integrate(plan, [1.0, 0.0], pendulum, Options { tolerance }) else panic("stopped")
+  history = converged(integrate(plan, [1.0, 0.0], pendulum, Options { tolerance }))
   expect history.last_change < tolerance and history.rounds < 10
   expect largest_gap(history.states, integrate_serially(plan, [1.0, 0.0], pendulum)) < tolerance
   expect history.times == List.filled_by(21, k => 2.0 * F64(k))
@@ -95,8 +71,9 @@ test "a run stops at the first round whose change is below the tolerance" {
 
 test "a change that equals the tolerance isn't below it" {
   plan = Plan.new(0.0, 40.0, 20, 40, 4)
-  change = integrate(plan, [1.0, 0.0], pendulum, Options { max_rounds: 2 }).history().last_change
-  expect integrate(plan, [1.0, 0.0], pendulum, Options { tolerance: change }).history().rounds == 3
+  change = history_in(integrate(plan, [1.0, 0.0], pendulum, Options { max_rounds: 2 })).last_change
+  expect history_in(integrate(plan, [1.0, 0.0], pendulum, Options { tolerance: change })).rounds
+    == 3
 }
 
 test "a forecast alone is never called converged" {
@@ -108,32 +85,29 @@ test "a forecast alone is never called converged" {
 test "a model's units don't change when it converges" {
   unit = F64(1).ldexp(each(-80, 80))
   plan = Plan.new(0.0, 40.0, 20, 40, 4)
-  usual = integrate(plan, [1.0, 0.0], spring).history()
-  scaled = integrate(plan, [unit, 0.0], (_, y) => [y[1] * unit, -y[0] / unit]).history()
+  usual = history_in(integrate(plan, [1.0, 0.0], spring))
+  scaled = history_in(integrate(plan, [unit, 0.0], (_, y) => [y[1] * unit, -y[0] / unit]))
   expect scaled.rounds == usual.rounds and scaled.last_change == usual.last_change
 }
 
 test "a star converges in few rounds to the serial history" {
-  star = Star {}
   plan = Plan.new(0.0, 400.0, 64, 400, 32)
-  outcome = integrate(plan, Star.nudged(0.05), (_, state) => star.rates(state))
-  serial = integrate_serially(plan, Star.nudged(0.05), (_, state) => star.rates(state))
+  outcome = integrate(plan, Star.nudged(0.05), usual_star)
+  serial = integrate_serially(plan, Star.nudged(0.05), usual_star)
   expect outcome is :converged(history) and history.rounds <= 5
-  expect largest_gap(outcome.history().states, serial) < 1e-9
+  expect largest_gap(history_in(outcome).states, serial) < 1e-9
 }
 
 test "a forecast that collapses the star still leads to the serial history" {
-  star = Star {}
   plan = Plan.new(0.0, 400.0, 16, 400, each(1, 5))
-  early =
-    integrate(plan, Star.nudged(0.3), (_, state) => star.rates(state), Options { max_rounds: 2 })
+  early = integrate(plan, Star.nudged(0.3), usual_star, Options { max_rounds: 2 })
   expect early is :stopped_early(history)
     and history.states.size < 17
     and history.times.size == history.states.size
 
-  outcome = integrate(plan, Star.nudged(0.3), (_, state) => star.rates(state))
-  serial = integrate_serially(plan, Star.nudged(0.3), (_, state) => star.rates(state))
-  expect outcome is :converged(history) and bits(history.states) == bits(serial)
+  outcome = integrate(plan, Star.nudged(0.3), usual_star)
+  serial = integrate_serially(plan, Star.nudged(0.3), usual_star)
+  expect outcome is :converged(history) and bits_of(history.states) == bits_of(serial)
 }
 
 // A star that's braked for a moment, far too hard for the coarse steps to follow.
@@ -144,13 +118,13 @@ fn braked_star(time: F64, state: [F64; 3]) -> [F64; 3] {
 test "a star with one violent moment converges in few rounds" {
   plan = Plan.new(0.0, 400.0, 64, 1000, 32)
   forecast = integrate(plan, Star.nudged(0.05), braked_star, Options { max_rounds: 0 })
-  expect forecast.history().states.size == 57
+  expect history_in(forecast).states.size == 57
 
   outcome = integrate(plan, Star.nudged(0.05), braked_star, Options { max_rounds: 20 })
   expect outcome is :converged(history) and history.rounds <= 6
 
   serial = integrate_serially(plan, Star.nudged(0.05), braked_star)
-  expect largest_gap(outcome.history().states, serial) < 1e-9
+  expect largest_gap(history_in(outcome).states, serial) < 1e-9
 }
 
 test "a history that isn't finite fails where the serial run does" {

@@ -1,7 +1,9 @@
+import ../test/support/answers { bits_of }
+
 const grid = Grid { start_time: 0.3, step_size: 0.01, slices: 40, steps_per_slice: 35 }
 
 // Every component depends on the time and on its neighbor, so a mix-up of lanes shows.
-fn ring<n>(time: F64, state: [F64; n]) -> [F64; n] {
+fn product_ring<n>(time: F64, state: [F64; n]) -> [F64; n] {
   var rates = [0.0; n]
   for i in 0..n {
     rates[i] = (time + F64(i)).sin() - state[i] * state[(i + 1) % n]
@@ -16,18 +18,17 @@ fn whole_slices(first_slice: Size) -> Stretch {
 
 // Crosses the slices in two stretches, of which the first has `pause` steps.
 fn expect_plain_ends<n>(first_slice: Size, count: Size, may_group: Bool, pause: Size) {
-  starts = List.filled_by(count, k => ring(F64(k), [0.5; n]))
+  starts = List.filled_by(count, k => product_ring(F64(k), [0.5; n]))
   before = Stretch { ..whole_slices(first_slice), steps: pause }
   after = Stretch { ..before, steps_done: pause, steps: grid.steps_per_slice - pause }
   var ends = copy starts
   for stretch in [before, after] {
-    advance_slices(stretch, edit ends, may_group, (time, state) => ring(time, state))
+    advance_slices(stretch, edit ends, may_group, (t, y) => product_ring(t, y))
   }
 
   for k, end in ends {
-    plain =
-      runge_kutta.cross_slice(grid, first_slice + k, starts[k], (time, state) => ring(time, state))
-    expect end.map(x => x.bits()) == plain.map(x => x.bits())
+    plain = runge_kutta.cross_slice(grid, first_slice + k, starts[k], (t, y) => product_ring(t, y))
+    expect bits_of([end]) == bits_of([plain])
   }
 }
 
@@ -49,7 +50,7 @@ test "pausing after any step doesn't change where a slice ends" {
 test "a slice that blows up doesn't spoil the others in its group" {
   var states = List.filled(each(8, 21), [0.5])
   states[3] = [F64.nan()]
-  advance_slices(whole_slices(0), edit states, true, (time, state) => ring(time, state))
+  advance_slices(whole_slices(0), edit states, true, (t, y) => product_ring(t, y))
   for k, end in states { expect end[0].is_nan() == (k == 3) }
 }
 

@@ -1,19 +1,9 @@
 // Compares the package with the plain version of its method.
 
-import ../../parareal { NotFinite, Options, Outcome, Plan, Star }
+import ../../parareal { NotFinite, Options, Plan, Star }
+import ../support/answers { in_full }
+import ../support/models { ring, usual_star }
 import ./plain
-
-// Every bit of an outcome.
-fn printed<n>(outcome: Outcome<n>) -> Text {
-  (ending, history) = match outcome {
-    :converged(history) => ("converged", history)
-    :stopped_early(history) => ("stopped early", history)
-  }
-
-  times = history.times.map(time => time.bits())
-  states = history.states.map(state => state.map(x => x.bits()))
-  "{ending} after {history.rounds}, change {history.last_change.bits()}: {times} {states}"
-}
 
 fn expect_plain_outcome<n>(
   plan: Plan,
@@ -22,20 +12,9 @@ fn expect_plain_outcome<n>(
   options: Options,
   scales: [F64?] = [],
 ) {
-  expected = printed(plain.integrate(plan, start, rates, options, scales)) catch e { "{e}" }
-  actual = printed(parareal.integrate(plan, start, rates, options, scales)) catch e { "{e}" }
+  expected = in_full(plain.integrate(plan, start, rates, options, scales)) catch e { "{e}" }
+  actual = in_full(parareal.integrate(plan, start, rates, options, scales)) catch e { "{e}" }
   expect actual == expected
-}
-
-// Every component depends on the time and on its neighbor, so a step taken out of place shows. The
-// cubic term makes long steps blow up.
-fn ring<n>(time: F64, state: [F64; n]) -> [F64; n] {
-  var rates = [0.0; n]
-  for i in 0..n {
-    rates[i] = 0.1 * (time + F64(i)) - state[i] * state[i] * state[i] - state[(i + 1) % n]
-  }
-
-  rates
 }
 
 fn expect_plain_ring<n>(plan: Plan, push: F64, options: Options, scales: [F64?] = []) {
@@ -88,9 +67,8 @@ test "a model of any size gives the plain outcome" {
 }
 
 test "a star gives the plain outcome, whether or not its forecast collapses" {
-  star = Star {}
   plan = Plan.new(0.0, 400.0, 70, 50, each(1, 2, 30))
-  expect_plain_outcome(plan, Star.nudged(0.3), (_, state) => star.rates(state), Options {})
+  expect_plain_outcome(plan, Star.nudged(0.3), usual_star, Options {})
 }
 
 test "slices that the forecast can't cross give the plain outcome" {

@@ -1,6 +1,7 @@
 // A forecast that blows up in a few slices costs a few rounds, wherever those slices are.
 
-import ../../parareal { History, Options, Plan }
+import ../../parareal { History, Plan }
+import ../support/answers { converged, largest_gap }
 
 const slices = 48
 
@@ -28,24 +29,15 @@ fn driven_spring(traps: [Trap], time: F64, state: [F64; 2]) -> [F64; 2] {
 
 fn plan() -> Plan { Plan.new(0.0, F64(slices), slices, 15, 4) }
 
-fn converged(traps: [Trap]) -> History<2> {
-  outcome =
-    parareal.integrate(plan(), [1.0, 0.0], (time, state) => { driven_spring(traps, time, state) })
-
-  :converged(history) = outcome else panic("there was no limit on rounds")
-  history
+fn history_with(traps: [Trap]) -> History<2> {
+  converged(parareal.integrate(plan(), [1.0, 0.0], (t, y) => driven_spring(traps, t, y)))
 }
 
 test "each slice that the forecast can't cross costs at most two rounds" (traps: List<Trap>) {
-  history = converged(traps)
+  history = history_with(traps)
   trapped_slices = Set.of(traps.map(trap => trap.slice)).size
-  expect history.rounds <= converged([]).rounds + 2 * trapped_slices
+  expect history.rounds <= history_with([]).rounds + 2 * trapped_slices
 
-  serial = parareal.integrate_serially(plan(), [1.0, 0.0], (time, state) => {
-    driven_spring(traps, time, state)
-  })
-
-  for k, state in serial {
-    for i in 0..2 { expect (history.states[k][i] - state[i]).abs() < 1e-8 }
-  }
+  serial = parareal.integrate_serially(plan(), [1.0, 0.0], (t, y) => driven_spring(traps, t, y))
+  expect largest_gap(history.states, serial) < 1e-8
 }

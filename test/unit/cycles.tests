@@ -1,15 +1,13 @@
 import ../../parareal { Cycle, Plan, find_cycles }
-import ./readings { square, states_after }
+import ../support/answers { numbers_in, states_after }
+import ../support/models { spring, square }
 
 fn still(_time: F64, _state: [F64; 1]) -> [F64; 1] { [0.0] }
-
-fn spring(_time: F64, state: [F64; 2]) -> [F64; 2] { [state[1], -state[0]] }
 
 // Each cycle as (rise, period, lowest, highest, time of highest).
 fn rounded(cycles: [Cycle], places: Size) -> List<Text> {
   cycles.map(cycle => {
-    numbers = [cycle.rise_time, cycle.period, cycle.lowest, cycle.highest, cycle.time_of_highest]
-    numbers.map(x => x.to_fixed(places).without_trailing_zeros()).join(", ")
+    numbers_in(cycle).map(x => x.to_fixed(places).without_trailing_zeros()).join(", ")
   })
 }
 

@@ -1,17 +1,14 @@
 import ../../parareal { History, Options, Plan }
-import ./readings { bits_of }
+import ../support/answers { bits_of, converged }
+import ../support/models { growth }
 
 // A plan's slices, and the fine and coarse steps in each.
 fn counts_of(plan: Plan) -> (Int, Int, Int) {
   (plan.slices, plan.fine_steps_per_slice, plan.coarse_steps_per_slice)
 }
 
-fn growth(_time: F64, state: [F64; 1]) -> [F64; 1] { state }
-
 fn after_every_round(plan: Plan) -> History<1> {
-  :converged(history) =
-    parareal.integrate(plan, [1.0], growth, Options { tolerance: 0.0 }) else panic("stopped")
-  history
+  converged(parareal.integrate(plan, [1.0], growth, Options { tolerance: 0.0 }))
 }
 
 fn last_state(plan: Plan, places: Size) -> Text {

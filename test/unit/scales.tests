@@ -1,6 +1,8 @@
 // Scales say what size of move matters in a component, and so when a run stops.
 
-import ../../parareal { History, Options, Outcome, Plan }
+import ../../parareal { Options, Outcome, Plan }
+import ../support/answers { bits_of, converged, history_in }
+import ../support/models { pendulum }
 
 // Each component's rate is the component itself.
 fn grow<n>(start: [F64; n], scales: [F64?], max_rounds: Size? = none) -> Outcome<n> {
@@ -8,17 +10,10 @@ fn grow<n>(start: [F64; n], scales: [F64?], max_rounds: Size? = none) -> Outcome
   parareal.integrate(Plan.new(0.0, 4.0, 4, 2, 1), start, (_, state) => state, options, scales)
 }
 
-fn converged<n>(outcome: Outcome<n>) -> History<n> {
-  :converged(history) = outcome else panic("the run stopped early")
-  history
-}
-
 // Whether a number rounds to `expected`, at four figures.
 fn is_about(number: F64, expected: F64) -> Bool {
   (number - expected).abs() <= 0.0005 * F64(10).pow(expected.log10().floor())
 }
-
-fn bits<n>(states: [[F64; n]]) -> List<List<u64>> { states.map(state => state.map(x => x.bits())) }
 
 test "a scale can make a run stop later, or sooner" {
   usual = converged(grow([1.0], []))
@@ -36,7 +31,7 @@ test "a scale can make a run stop later, or sooner" {
 test "a run that its scale keeps from converging has the same states" {
   :stopped_early(history) = grow([1.0], [1.0], max_rounds: 2) else panic("the run converged")
   expect history.rounds == 2 and is_about(history.last_change, 3.575e-3)
-  expect bits(history.states) == bits(converged(grow([1.0], [])).states)
+  expect bits_of(history.states) == bits_of(converged(grow([1.0], [])).states)
 }
 
 test "each component is measured by its own scale, or else by its size" {
@@ -48,17 +43,6 @@ test "each component is measured by its own scale, or else by its size" {
 
   both = converged(grow([1.0, 1000.0], [10_000.0, 1e7]))
   expect both.rounds == 1 and is_about(both.last_change, 7.162e-5)
-}
-
-fn history_of<n>(outcome: Outcome<n>) -> History<n> {
-  match outcome {
-    :converged(history) | :stopped_early(history) => history
-  }
-}
-
-// A forced, damped pendulum.
-fn pendulum(time: F64, state: [F64; 2]) -> [F64; 2] {
-  [state[1], 0.5 * time.cos() - state[0].sin() - 0.1 * state[1]]
 }
 
 type Slices = Int where 1 <= it <= 16
@@ -75,12 +59,12 @@ test "scales only decide when a run stops, and hide no move" (
     converged(parareal.integrate(plan, start, pendulum, Options { tolerance: 1e-6 }, scales))
 
   as_long = Options { tolerance: 0.0, max_rounds: history.rounds }
-  unscaled = history_of(parareal.integrate(plan, start, pendulum, as_long))
-  expect bits(history.states) == bits(unscaled.states)
+  unscaled = history_in(parareal.integrate(plan, start, pendulum, as_long))
+  expect bits_of(history.states) == bits_of(unscaled.states)
   if history.rounds == slices { return }
 
   one_short = Options { tolerance: 0.0, max_rounds: history.rounds - 1 }
-  earlier = history_of(parareal.integrate(plan, start, pendulum, one_short))
+  earlier = history_in(parareal.integrate(plan, start, pendulum, one_short))
   for k, state in history.states {
     for i, entry in scales {
       if entry is some(scale) {
@@ -132,5 +116,5 @@ test "scales catch a small tremor on a large value" {
 
   caught = converged(parareal.integrate(plan, start, tremor, scales: [0.001, 0.001]))
   expect caught.rounds == 60 and caught.states[60][0].to_fixed(4) == "0.9001"
-  expect bits(caught.states) == bits(parareal.integrate_serially(plan, start, tremor))
+  expect bits_of(caught.states) == bits_of(parareal.integrate_serially(plan, start, tremor))
 }

@@ -1,7 +1,6 @@
 import ../../parareal { Plan, StateNotFinite, TimeOutside, states_at }
-import ./readings { bits_of, square, states_after }
-
-fn growth(_time: F64, state: [F64; 1]) -> [F64; 1] { state }
+import ../support/answers { bits_of, states_after }
+import ../support/models { growth, square }
 
 // Growth, in a model that mustn't be asked about any other times than these.
 fn growth_within(earliest: F64, latest: F64, time: F64, state: [F64; 1]) -> [F64; 1] {

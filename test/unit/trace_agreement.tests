@@ -1,8 +1,8 @@
 // Compares both readings with their plain versions, and with the serial run.
 
 import ../../parareal { Cycle, Plan }
+import ../support/answers { bits_of, numbers_in, states_after }
 import ./plain_trace
-import ./readings { bits_of, states_after }
 
 // Every component depends on the time and on its neighbor, so a step taken out of place shows. The
 // cubic term makes long steps blow up.
@@ -18,9 +18,7 @@ fn driven_ring<n>(time: F64, state: [F64; n]) -> [F64; n] {
 // This has few values, so it often ties, and often lands on a level.
 fn stepped<n>(time: F64, state: [F64; n]) -> F64 { (state[0] + 2.0 * (5.0 * time).sin()).round() }
 
-fn printed(cycles: [Cycle]) -> Text {
-  "{bits_of(cycles.map(c => [c.rise_time, c.period, c.lowest, c.highest, c.time_of_highest]))}"
-}
+fn printed(cycles: [Cycle]) -> Text { "{bits_of(cycles.map(numbers_in))}" }
 
 fn expect_plain_states<n>(plan: Plan, states: [[F64; n]], times: [F64]) {
   points = plain_trace.points_of(plan, states, (t, y) => driven_ring(t, y))
