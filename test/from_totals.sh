@@ -12,6 +12,6 @@ for threads in 1 2 3 4; do
 done
 
 head -n 3 tmp/from_totals.txt
-grep -q '^[1-6] rounds, ' tmp/from_totals.txt
+grep -q '^converged after [1-6] rounds, ' tmp/from_totals.txt
 grep -Fxq 'last radius 1.099339' tmp/from_totals.txt
 grep -Fxq '5028 cycles, last period 6.246244' tmp/from_totals.txt

@@ -7,8 +7,8 @@ stet build test_programs/scaled.stet -o tmp/scaled
 
 STET_CORES=1 timeout 60 tmp/scaled > tmp/scaled.1.txt
 grep ' rounds, ' tmp/scaled.1.txt
-grep -q '^quiet star: 2 rounds, ' tmp/scaled.1.txt
-grep -q '^rounding: 5 rounds, ' tmp/scaled.1.txt
+grep -q '^quiet star: converged after 2 rounds, ' tmp/scaled.1.txt
+grep -q '^rounding: converged after 5 rounds, ' tmp/scaled.1.txt
 
 for threads in 2 3 4; do
   STET_CORES=$threads timeout 60 tmp/scaled > tmp/scaled.$threads.txt

@@ -2,6 +2,7 @@
 // check. The arguments are its name and the total of coarse steps.
 
 import parareal { Plan }
+import ../test/support/answers { converged, largest_gap }
 
 type State = [F64; 2]
 
@@ -19,7 +20,7 @@ fn main() {
 }
 
 fn print_dying_cycles(plan: Plan) {
-  states = converged_states(plan, [1.0, 0.0], dying)
+  states = converged(parareal.integrate(plan, [1.0, 0.0], dying)).states
   cycles = parareal.find_cycles(plan, states, dying, (_, state) => state[0], level: 0.0)
   far_off = cycles.count(cycle => not ((cycle.period - 6.2832).abs() <= 0.06))
   Console.print("{cycles.size} cycles, {far_off} far off")
@@ -31,24 +32,10 @@ fn print_end(
   rates: pure fn(F64, State) -> State uses nothing,
   places: Size,
 ) {
-  states = converged_states(plan, start, rates)
-  var gap = 0.0
-  for boundary, serial in parareal.integrate_serially(plan, start, rates) {
-    for i, x in serial { gap = max(gap, (states[boundary][i] - x).abs()) }
-  }
-
+  states = converged(parareal.integrate(plan, start, rates)).states
+  gap = largest_gap(states, parareal.integrate_serially(plan, start, rates))
   verdict = if gap <= 1e-6 { "near" } else { "far from" }
   Console.print("ends at {states[plan.slices][0].to_fixed(places)}, {verdict} serial")
-}
-
-fn converged_states(
-  plan: Plan,
-  start: State,
-  rates: pure fn(F64, State) -> State uses nothing,
-) -> List<State> {
-  outcome = parareal.integrate(plan, start, rates)
-  :converged(history) = outcome else panic("there was no limit on rounds")
-  history.states
 }
 
 // Dies down to almost nothing, and then grows again.

@@ -1,6 +1,7 @@
 // Runs stars that are slow to settle, each in a plan from totals, for test/hard_stars.sh to check.
 
 import parareal { Plan, Star }
+import ../test/support/answers { converged }
 
 fn main() {
   print_run("tremor", Star {}, nudge: 1e-8, places: 5)
@@ -19,8 +20,7 @@ fn main() {
 
 fn print_run(name: Str, star: Star, nudge: F64, places: Size) {
   plan = Plan.from_totals(0.0, 31_415.9, fine_steps: 50_000_000, coarse_steps: 320_000)
-  outcome = parareal.integrate(plan, Star.nudged(nudge), (_, state) => star.rates(state))
-  :converged(history) = outcome else panic("there was no limit on rounds")
+  history = converged(parareal.integrate(plan, Star.nudged(nudge), (_, state) => star.rates(state)))
   radius = history.states[plan.slices][0].to_fixed(places)
   Console.print("{name}: last radius {radius}, rounds {history.rounds}")
 }

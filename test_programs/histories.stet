@@ -1,19 +1,20 @@
 // Prints several runs in full, with each float as its bits, for test/threads.sh to compare.
 
 import parareal { Options, Outcome, Plan, Star }
+import ../test/support/answers { in_full }
+import ../test/support/models { pendulum, ring, usual_star }
 
 fn main() {
-  star = Star {}
   start = Star.nudged(0.3)
 
   long = Plan.new(0.0, 12_000.0, 403, 10_000, 300)
-  print("converged", parareal.integrate(long, start, (_, state) => star.rates(state)))
+  print("converged", parareal.integrate(long, start, usual_star))
 
   two_rounds = Options { max_rounds: 2 }
-  print("stopped", parareal.integrate(long, start, (_, state) => star.rates(state), two_rounds))
+  print("stopped", parareal.integrate(long, start, usual_star, two_rounds))
 
   reckless = Plan.new(0.0, 4000.0, 150, 2000, 20)
-  print("collapsing forecast", parareal.integrate(reckless, start, (_, state) => star.rates(state)))
+  print("collapsing forecast", parareal.integrate(reckless, start, usual_star))
 
   grouped = Plan.new(-3.0, 100.0, 259, 50, 2)
   every_round = Options { tolerance: 0.0 }
@@ -28,13 +29,9 @@ fn main() {
 
   // Tests don't use the processor's real vector instructions, so this is checked here.
   odd = Plan.new(0.0, 3000.0, 259, 500, 50)
-  all_rounds = parareal.integrate(odd, start, (_, state) => star.rates(state), every_round)
-  serial = parareal.integrate_serially(odd, start, (_, state) => star.rates(state))
+  all_rounds = parareal.integrate(odd, start, usual_star, every_round)
+  serial = parareal.integrate_serially(odd, start, usual_star)
   Console.print("matches serial: {all_rounds is :converged(history) and history.states == serial}")
-}
-
-fn pendulum(time: F64, state: [F64; 2]) -> [F64; 2] {
-  [state[1], 0.5 * time.cos() - state[0].sin() - 0.1 * state[1]]
 }
 
 // Models of different sizes have different code. This plan's sweeps overlap its reruns.
@@ -45,25 +42,4 @@ fn print_ring<n>() {
   print("{n} components", outcome)
 }
 
-fn ring<n>(time: F64, state: [F64; n]) -> [F64; n] {
-  var rates = [0.0; n]
-  for i in 0..n {
-    rates[i] = 0.1 * (time + F64(i)) - state[i] * state[i] * state[i] - state[(i + 1) % n]
-  }
-
-  rates
-}
-
-fn print<n>(name: Str, outcome: Outcome<n>) {
-  (ending, history) = match outcome {
-    :converged(history) => ("converged", history)
-    :stopped_early(history) => ("stopped early", history)
-  }
-
-  Console.print(
-    "{name}: {ending} after {history.rounds} rounds, change {history.last_change.bits()}"
-  )
-  for boundary, state in history.states {
-    Console.print("{history.times[boundary].bits()} {state.map(x => x.bits())}")
-  }
-}
+fn print<n>(name: Str, outcome: Outcome<n>) { Console.print("{name}: {in_full(outcome)}") }

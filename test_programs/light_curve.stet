@@ -2,56 +2,39 @@
 // prints each float as its bits, and logs how long each call took.
 
 import parareal { Cycle, Plan, Star }
-import unix
+import ../test/support/answers { bits_of, converged, largest_gap, numbers_in }
+import ../test/support/models { light, usual_star }
+import ../test/support/usage
 
 const observations = 100_000
 
 fn main() {
   plan = Plan.new(0.0, 31_415.9, 1000, 50_000, 320)
   start = Star.nudged(0.01)
-  :converged(history) =
-    parareal.integrate(plan, start, rates) else panic("there was no limit on rounds")
+  history = converged(parareal.integrate(plan, start, usual_star))
   times = List.filled_by(observations, k => plan.end_time * (F64(k) / F64(observations - 1)))
 
   var stopwatch = Stopwatch.start()
-  serial = parareal.integrate_serially(plan, start, rates)
+  serial = parareal.integrate_serially(plan, start, usual_star)
   stopwatch.log_lap("serial")
-  cycles = parareal.find_cycles(plan, history.states, rates, light, level: 1.0)
+  cycles = parareal.find_cycles(plan, history.states, usual_star, light, level: 1.0)
   stopwatch.log_lap("cycles")
-  states = parareal.states_at(plan, history.states, rates, times)
+  states = parareal.states_at(plan, history.states, usual_star, times)
   stopwatch.log_lap("states")
 
   Console.print("{cycles.size} cycles")
   Console.print("first {rounded(cycles[0], rise_places: 6)}")
   Console.print("last {rounded(cycles[cycles.size - 1], rise_places: 4)}")
-  Console.print("near serial: {are_near(states, parareal.states_at(plan, serial, rates, times))}")
+  gap = largest_gap(states, parareal.states_at(plan, serial, usual_star, times))
+  Console.print("near serial: {gap <= 1e-8}")
   print_failures(plan, history.states[..100], times[..9000].reversed())
 
-  for cycle in cycles {
-    numbers = [cycle.rise_time, cycle.period, cycle.lowest, cycle.highest, cycle.time_of_highest]
-    Console.print("{numbers.map(x => x.bits())}")
-  }
-
-  for state in states { Console.print("{state.map(x => x.bits())}") }
+  for bits in bits_of(cycles.map(numbers_in)) + bits_of(states) { Console.print("{bits}") }
 }
-
-fn rates(_time: F64, state: [F64; 3]) -> [F64; 3] { Star {}.rates(state) }
-
-fn light(_time: F64, state: [F64; 3]) -> F64 { Star.luminosity(state) }
 
 fn rounded(cycle: Cycle, rise_places: Size) -> Text {
   middle = [cycle.period, cycle.lowest, cycle.highest].map(x => x.to_fixed(6)).join(" ")
   "{cycle.rise_time.to_fixed(rise_places)} {middle} {cycle.time_of_highest.to_fixed(2)}"
-}
-
-fn are_near(states: [[F64; 3]], others: [[F64; 3]]) -> Bool {
-  for k, state in states {
-    for i in 0..3 {
-      if not ((state[i] - others[k][i]).abs() <= 1e-8) { return false }
-    }
-  }
-
-  true
 }
 
 // Only the first slice gets far before it fails, so other threads meet their failures sooner.
@@ -66,14 +49,13 @@ fn print_failures(plan: Plan, states: [[F64; 3]], times: [F64]) {
 }
 
 fn short_lived(time: F64, state: [F64; 3]) -> [F64; 3] {
-  if time < 31.0 { rates(time, state) } else { [F64.nan(); 3] }
+  if time < 31.0 { usual_star(time, state) } else { [F64.nan(); 3] }
 }
 
 data Stopwatch { began: MonotonicTime, cpu_micros: Int }
 
 fn Stopwatch.start() -> Stopwatch {
-  :ok(user, system, _) = Process.resource_usage() else panic("the CPU time is unknown")
-  Stopwatch { began: Clock.monotonic(), cpu_micros: user + system }
+  Stopwatch { began: Clock.monotonic(), cpu_micros: usage.cpu_micros() }
 }
 
 fn Stopwatch.log_lap(edit self, name: LogLine) {

@@ -3,6 +3,8 @@
 
 import parareal { Options, Plan, Star }
 import unix
+import ../test/support/models { usual_star }
+import ../test/support/usage
 
 fn main() {
   // Each band is one group of lanes, so the bands have to run side by side.
@@ -16,13 +18,11 @@ fn main() {
   plan = Plan.new(0.0, 800.0, 800, 400_000, 1)
   states = List.filled(801, Star.nudged(0.1))
   times = List.filled_by(40, k => F64(k) + 0.9)
-  print_share_of("states", () => { _ = parareal.states_at(plan, states, rates, times) })
+  print_share_of("states", () => { _ = parareal.states_at(plan, states, usual_star, times) })
   print_share_of("cycles", () => {
-    _ = parareal.find_cycles(plan, states[..=40], rates, (_, state) => state[1], level: 0.0)
+    _ = parareal.find_cycles(plan, states[..=40], usual_star, (_, state) => state[1], level: 0.0)
   })
 }
-
-fn rates(_time: F64, state: [F64; 3]) -> [F64; 3] { Star {}.rates(state) }
 
 // The star has no rates after `part_defined` of the plan.
 fn print_share(name: Str, slices: Int, fine_steps: Int, part_defined: F64, may_group_slices: Bool) {
@@ -32,7 +32,7 @@ fn print_share(name: Str, slices: Int, fine_steps: Int, part_defined: F64, may_g
 
   print_share_of(name, () => {
     _ = parareal.integrate(plan, Star.nudged(0.1), (time, state) => {
-      if time <= last_time { rates(time, state) } else { [F64.nan(); 3] }
+      if time <= last_time { usual_star(time, state) } else { [F64.nan(); 3] }
     }, options)
   })
 }
@@ -46,7 +46,4 @@ fn print_share_of<E>(name: Str, work: fn() fails E) fails E {
 }
 
 // The microseconds that all threads have used, and that this one has.
-fn cpu_times() -> (Int, Int) {
-  :ok(user, system, _) = Process.resource_usage() else panic("the CPU time is unknown")
-  (user + system, Process.read_clock(:thread) / 1000)
-}
+fn cpu_times() -> (Int, Int) { (usage.cpu_micros(), Process.read_clock(:thread) / 1000) }

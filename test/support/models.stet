@@ -4,7 +4,16 @@ import ../../parareal { Star }
 
 pub fn usual_star(_time: F64, state: [F64; 3]) -> [F64; 3] { Star {}.rates(state) }
 
+// The star's light, as a quantity whose cycles can be found.
+pub fn light(_time: F64, state: [F64; 3]) -> F64 { Star.luminosity(state) }
+
 pub fn growth(_time: F64, state: [F64; 1]) -> [F64; 1] { state }
+
+pub fn decay<n>(state: [F64; n]) -> [F64; n] {
+  var rates = state
+  for edit rate in rates { rate = -rate }
+  rates
+}
 
 // From a start of 1, this reaches infinity a unit of time later.
 pub fn square(_time: F64, state: [F64; 1]) -> [F64; 1] { [state[0] * state[0]] }
