@@ -1,14 +1,8 @@
 #!/bin/sh
 # A program that adds the package is told of no unproved guard, and of no loop that may not end. Nor
 # does it have to prove any of the package's claims for its own model.
-set -e
-package=$PWD
-folder=$(mktemp -d)
-trap 'rm -rf "$folder"' EXIT
-stet new "$folder/user" tool empty > /dev/null
-cd "$folder/user"
-
-stet add "$package" stars/parareal > added.txt 2>&1
+. test/support/scripts.sh
+enter_scratch_project
 cat added.txt
 grep -qF '`stars/parareal` has 3 calls of `panic`. ' added.txt
 

@@ -1,8 +1,7 @@
 #!/bin/sh
 # The benchmark's histories keep every bit that they had before the package was tuned. Ordinary
 # tests use neither threads nor real vector instructions.
-set -e
-mkdir -p tmp
+. test/support/scripts.sh
 stet build bench/main.stet -o tmp/bench
 
 test "$(timeout 60 tmp/bench long)" = "6 rounds, digest 4f38c6a01a91286a"

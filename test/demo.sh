@@ -1,8 +1,7 @@
 #!/bin/sh
 # The demo's 50 million fine steps converge in few rounds to the serial history, in seconds. It
 # then draws its last whole cycle.
-set -e
-mkdir -p tmp
+. test/support/scripts.sh
 stet build demo/main.stet -o tmp/demo
 timeout 60 tmp/demo > tmp/demo.txt
 cat tmp/demo.txt

@@ -1,15 +1,11 @@
 #!/bin/sh
 # A long history whose slices are chosen for it converges in few rounds to its known radius and
 # cycles. On any number of threads, it has the bits of a plan that's made with its counts.
-set -e
-mkdir -p tmp
-stet build test_programs/from_totals.stet -o tmp/from_totals
+. test/support/scripts.sh
+build_program from_totals
 
-timeout 60 tmp/from_totals counted > tmp/from_totals.counted.txt
-for threads in 1 2 3 4; do
-  STET_CORES=$threads timeout 60 tmp/from_totals > tmp/from_totals.txt
-  cmp tmp/from_totals.counted.txt tmp/from_totals.txt
-done
+timeout 60 tmp/from_totals counted > tmp/from_totals.txt
+expect_output_on_threads tmp/from_totals tmp/from_totals.txt 1 2 3 4
 
 head -n 3 tmp/from_totals.txt
 grep -q '^converged after [1-6] rounds, ' tmp/from_totals.txt

@@ -1,9 +1,8 @@
 #!/bin/sh
 # In a plan from totals, a star that's slow to settle still takes seconds and not minutes. This
 # counts its rounds, which don't depend on the machine.
-set -e
-mkdir -p tmp
-stet build test_programs/hard_stars.stet -o tmp/hard_stars
+. test/support/scripts.sh
+build_program hard_stars
 timeout 120 tmp/hard_stars > tmp/hard_stars.txt
 cat tmp/hard_stars.txt
 

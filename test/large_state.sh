@@ -1,13 +1,8 @@
 #!/bin/sh
 # The largest state that README.md allows for each kind of build fits on the stack, in each kind of
 # run and in both readings.
-set -e
-package=$PWD
-folder=$(mktemp -d)
-trap 'rm -rf "$folder"' EXIT
-stet new "$folder/user" tool empty > /dev/null
-cd "$folder/user"
-stet add "$package" stars/parareal > /dev/null 2>&1
+. test/support/scripts.sh
+enter_scratch_project
 
 cat > template.txt <<'END'
 import stars/parareal { Plan }
@@ -54,10 +49,8 @@ check() {
   echo "$*"
   sed "s/MODEL/$1/; s/SIZE/$3/" template.txt > src/main.stet
   stet build src/main.stet $4 -o tmp/large
-  for threads in 1 4; do
-    STET_CORES=$threads timeout 60 tmp/large > large.txt
-    printf '%s\n' "$2 3" '5 serial states' "the state at boundary 1 isn't finite" | diff - large.txt
-  done
+  printf '%s\n' "$2 3" '5 serial states' "the state at boundary 1 isn't finite" > expected.txt
+  expect_output_on_threads tmp/large expected.txt 1 4
 }
 
 # Prints the limit in README.md's row for a kind of build.

@@ -1,9 +1,8 @@
 #!/bin/sh
 # A long history has its known cycles, and states near the serial run's. Those and its failures are
 # the same on any number of threads.
-set -e
-mkdir -p tmp
-stet build test_programs/light_curve.stet -o tmp/light_curve
+. test/support/scripts.sh
+build_program light_curve
 
 STET_CORES=1 timeout 60 tmp/light_curve > tmp/light_curve.1.txt 2> tmp/light_curve.log
 cat tmp/light_curve.log
@@ -23,7 +22,4 @@ cpu_time() { awk -v name="$1" '$1 == name { print $2 }' tmp/light_curve.log; }
 test "$(cpu_time cycles)" -lt $((2 * $(cpu_time serial)))
 test "$(cpu_time states)" -lt $((2 * $(cpu_time serial)))
 
-for threads in 2 3 4; do
-  STET_CORES=$threads timeout 60 tmp/light_curve > tmp/light_curve.$threads.txt
-  cmp tmp/light_curve.1.txt tmp/light_curve.$threads.txt
-done
+expect_output_on_threads tmp/light_curve tmp/light_curve.1.txt 2 3 4

@@ -1,8 +1,7 @@
 #!/bin/sh
 # In a plan from totals, a state of 20,000 components takes less than 200 MB.
-set -e
-mkdir -p tmp
-stet build test_programs/many_components.stet -o tmp/many_components
+. test/support/scripts.sh
+build_program many_components
 timeout 120 tmp/many_components > tmp/many_components.txt
 cat tmp/many_components.txt
 

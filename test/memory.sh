@@ -1,9 +1,8 @@
 #!/bin/sh
 # Only boundary states are kept, so 200 times the steps take no more memory. The longer runs have 20
 # million steps, and 2 million for the larger models, so keeping even a byte for each would show.
-set -e
-mkdir -p tmp
-stet build test_programs/memory.stet -o tmp/memory
+. test/support/scripts.sh
+build_program memory
 
 for threads in 1 4; do
   STET_CORES=$threads timeout 60 tmp/memory > tmp/memory.txt

@@ -1,12 +1,7 @@
 #!/bin/sh
 # Each whole program in README.md runs as it's shown, in a project that has added the package.
-set -e
-package=$PWD
-folder=$(mktemp -d)
-trap 'rm -rf "$folder"' EXIT
-stet new "$folder/user" tool empty > /dev/null
-cd "$folder/user"
-stet add "$package" stars/parareal > /dev/null 2>&1
+. test/support/scripts.sh
+enter_scratch_project
 
 # Builds and runs the first example under a heading.
 run_example() {

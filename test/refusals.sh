@@ -1,13 +1,8 @@
 #!/bin/sh
-# A bad scale is refused before a step is taken, even with no rounds allowed, and a good one isn't.
-# A refusal is a panic, so each takes a run of its own.
-set -e
-package=$PWD
-folder=$(mktemp -d)
-trap 'rm -rf "$folder"' EXIT
-stet new "$folder/user" tool empty > /dev/null
-cd "$folder/user"
-stet add "$package" stars/parareal > /dev/null 2>&1
+# A caller's mistake is refused before a step is taken, and a good argument isn't. A refusal is a
+# panic, so each takes a run of its own.
+. test/support/scripts.sh
+enter_scratch_project
 
 # The model panics, which shows whether a step was taken. The package's claims are about models that
 # return, so this program can't be one of its own.
@@ -15,26 +10,36 @@ cat > src/main.stet <<'END'
 import stars/parareal { Options, Plan }
 
 fn main() {
-  scales = Env.args().map(name => scale_named(name))
   plan = Plan.new(0.0, 4.0, 4, 2, 1)
-  _ = parareal.integrate(plan, [1.0, 1.0], untouchable, Options { max_rounds: 0 }, scales)
+  args = Env.args()
+  match args {
+    ["scales", ..] => {
+      scales = args[1..].map(name => if name == "none" { none } else { some(number_named(name)) })
+      _ = parareal.integrate(plan, [1.0, 1.0], untouchable, Options { max_rounds: 0 }, scales)
+    }
+    ["states", count] => { _ = parareal.states_at(plan, states_of(count), untouchable, [0.7]) }
+    ["cycles", count, level] => {
+      states = states_of(count)
+      _ = parareal.find_cycles(plan, states, untouchable, (time, _) => time, number_named(level))
+    }
+    else => panic("there's no such call")
+  }
 }
 
 fn untouchable(_time: F64, _state: [F64; 2]) -> [F64; 2] { panic("a step was taken") }
 
-fn scale_named(name: Str) -> F64? {
-  match name {
-    "none" => none
-    "infinity" => F64.infinity()
-    "nan" => F64.nan()
-    else => name.to_float() else panic("that isn't a number")
-  }
+fn states_of(count: Str) -> List<[F64; 2]> { List.filled(count_named(count), [1.0, 1.0]) }
+
+fn count_named(name: Str) -> Int { name.to_int() else panic("that isn't a count") }
+
+fn number_named(name: Str) -> F64 {
+  name.to_float() else name.bytes.to_inf_or_nan() else panic("that isn't a number")
 }
 END
 
 stet build src/main.stet -o tmp/refusals
 
-# Expects a panic whose message matches the first argument, given the others as scales.
+# Expects a panic whose message matches the first argument, when the program is given the others.
 stops_with() {
   message=$1
   shift
@@ -45,16 +50,42 @@ stops_with() {
   grep -q "$message" tmp/refusals.txt
 }
 
-refusal='^stopped: Requires at src/main.stet:6'
-for scale in 0 -0 -1 infinity nan; do
-  stops_with "$refusal" "$scale" none
-  stops_with "$refusal" 1 "$scale"
+# The message for a kind of panic, on the one line of the program that holds some text.
+panic_at() {
+  test "$(grep -cF "$2" src/main.stet)" = 1 || { echo "not on just one line: $2" >&2; exit 1; }
+  printf '%s\n' "^stopped: $1 at src/main.stet:$(grep -nF "$2" src/main.stet | cut -d : -f 1)\b"
+}
+
+stepped='a step was taken'
+
+# A scale has to be finite and above zero, even with no rounds allowed.
+run_refused=$(panic_at Requires 'parareal.integrate(')
+for scale in 0 -0 -1 inf nan; do
+  stops_with "$run_refused" scales "$scale" none
+  stops_with "$run_refused" scales 1 "$scale"
 done
 
 # Too many entries, and too few.
-stops_with "$refusal" 1 1 1
-stops_with "$refusal" 1
+stops_with "$run_refused" scales 1 1 1
+stops_with "$run_refused" scales 1
 
-stops_with 'a step was taken'
-stops_with 'a step was taken' none none
-stops_with 'a step was taken' 5e-324 1.7976931348623157e308
+stops_with "$stepped" scales
+stops_with "$stepped" scales none none
+stops_with "$stepped" scales 5e-324 1.7976931348623157e308
+
+# A reading needs at least one state, no more than the plan's five boundaries, and a finite level.
+states_refused=$(panic_at Requires 'parareal.states_at(')
+cycles_refused=$(panic_at Requires 'parareal.find_cycles(')
+for count in 0 6; do
+  stops_with "$states_refused" states "$count"
+  stops_with "$cycles_refused" cycles "$count" 1
+done
+
+for level in inf -inf nan; do
+  stops_with "$cycles_refused" cycles 5 "$level"
+done
+
+for count in 2 5; do
+  stops_with "$stepped" states "$count"
+  stops_with "$stepped" cycles "$count" -1.7976931348623157e308
+done
