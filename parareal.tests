@@ -1,5 +1,5 @@
 import ./test/support/answers { bits_of, converged, history_in, largest_gap }
-import ./test/support/models { pendulum, spring, usual_star }
+import ./test/support/models { growth, pendulum, spring, usual_star }
 
 // Steady growth, in a model that has no answer after a given time.
 fn undefined_after(last_time: F64, time: F64) -> [F64; 1] {
@@ -76,6 +76,12 @@ test "a change that equals the tolerance isn't below it" {
     == 3
 }
 
+test "a tolerance of -0 runs every round, as 0 does" {
+  plan = Plan.new(0.0, 4.0, 4, 2, 1)
+  history = converged(integrate(plan, [1.0], growth, Options { tolerance: -0.0 }))
+  expect history.rounds == 4 and history.states[4][0].to_fixed(5) == "54.52302"
+}
+
 test "a forecast alone is never called converged" {
   options = Options { tolerance: F64.infinity(), max_rounds: 0 }
   outcome = integrate(Plan.new(0.0, 1.0, 4, 2, 2), [1.0, 0.0], spring, options)
@@ -135,6 +141,21 @@ test "a history that isn't finite fails where the serial run does" {
   }
 }
 
+test "a run that stops one round before a blow-up returns the history up to it" {
+  plan = Plan.new(0.0, 8.0, 8, 4, 1)
+  :stopped_early(history) = integrate(plan, [0.0], (t, _) => undefined_after(4.5, t), Options {
+    max_rounds: 4,
+  }) else panic("the run converged")
+
+  expect history.last_change == F64.infinity()
+  expect history.states == [[0.0], [1.0], [2.0], [3.0], [4.0]]
+
+  one_more = Options { max_rounds: 5 }
+  expect integrate(plan, [0.0], (t, _) => undefined_after(4.5, t), one_more) fails NotFinite {
+    boundary: 5,
+  }
+}
+
 test "a blow-up that only the accurate integrator sees isn't hidden by the forecast" {
   // Only the fine steps land in the gap.
   plan = Plan.new(0.0, 8.0, 8, 4, 1)
@@ -148,6 +169,12 @@ test "one slice takes one round, and no time changes nothing" {
     and one.rounds == 1
   expect integrate(Plan.new(3.0, 3.0, 5, 9, 1), [1.0, 0.0], spring) is :converged(still)
     and still.states.all(state => state == [1.0, 0.0])
+}
+
+test "a model with no components converges in one round" {
+  history = converged(integrate(Plan.new(0.0, 4.0, 4, 2, 1), [0.0; 0], (_, state) => state))
+  expect history.rounds == 1 and history.last_change == 0.0
+  expect history.states == List.filled(5, [0.0; 0])
 }
 
 test "grouping a long plan's slices doesn't change the outcome" {

@@ -49,6 +49,20 @@ test "a plan has at most 2^52 steps" {
   expect Plan.new(0.0, 1.0, Int.max_value(), Int.max_value(), 1) fails :too_many_steps
 }
 
+fn refusal_of(make: fn() -> Plan fails PlanError) -> Text {
+  _ = make() catch failure { return "{failure}" }
+  "none"
+}
+
+test "each refusal says what a plan needs" {
+  expect refusal_of(() => Plan.new(0.0, F64.infinity(), 1, 1, 1))
+    == "the start time, the end time and their difference must be finite"
+  expect refusal_of(() => Plan.from_totals(0.0, 1.0, 0, 1))
+    == "a plan needs at least one slice, and one step of each kind in a slice"
+  expect refusal_of(() => Plan.new(0.0, 1.0, 2, 1 << 52, 1))
+    == "a plan can have at most 2^52 steps of each kind"
+}
+
 test "rounding never carries the last step past the end" {
   (start_time, end_time) = each((0.0, 0.1), (0.3, 7.0), (-1e9, 0.7), (0.7, -3.1), (0.0, 1e-322))
   plan = Plan.new(start_time, end_time, each(1..=7), each(1..=13), 3)

@@ -17,6 +17,11 @@ fn main() {
       scales = args[1..].map(name => if name == "none" { none } else { some(number_named(name)) })
       _ = parareal.integrate(plan, [1.0, 1.0], untouchable, Options { max_rounds: 0 }, scales)
     }
+    ["options", tolerance, rounds] => {
+      options = Options { tolerance: number_named(tolerance), max_rounds: count_named(rounds) }
+      _ = parareal.integrate(plan, [1.0, 1.0], untouchable, options)
+    }
+    ["boundary", boundary] => Console.print("{plan.boundary_time(count_named(boundary))}")
     ["states", count] => { _ = parareal.states_at(plan, states_of(count), untouchable, [0.7]) }
     ["cycles", count, level] => {
       states = states_of(count)
@@ -59,19 +64,32 @@ panic_at() {
 stepped='a step was taken'
 
 # A scale has to be finite and above zero, even with no rounds allowed.
-run_refused=$(panic_at Requires 'parareal.integrate(')
+scales_refused=$(panic_at Requires '}, scales)')
 for scale in 0 -0 -1 inf nan; do
-  stops_with "$run_refused" scales "$scale" none
-  stops_with "$run_refused" scales 1 "$scale"
+  stops_with "$scales_refused" scales "$scale" none
+  stops_with "$scales_refused" scales 1 "$scale"
 done
 
 # Too many entries, and too few.
-stops_with "$run_refused" scales 1 1 1
-stops_with "$run_refused" scales 1
+stops_with "$scales_refused" scales 1 1 1
+stops_with "$scales_refused" scales 1
 
 stops_with "$stepped" scales
 stops_with "$stepped" scales none none
 stops_with "$stepped" scales 5e-324 1.7976931348623157e308
+
+# A tolerance can't be negative or NaN, and a limit on rounds can't be negative.
+options_refused=$(panic_at Where 'options = Options')
+stops_with "$options_refused" options -1 0
+stops_with "$options_refused" options nan 0
+stops_with "$options_refused" options 0 -1
+stops_with "$stepped" options -0 0
+
+# The plan's boundaries are 0 to 4.
+boundary_refused=$(panic_at Requires 'plan.boundary_time(')
+stops_with "$boundary_refused" boundary -1
+stops_with "$boundary_refused" boundary 5
+test "$(tmp/refusals boundary 4)" = 4
 
 # A reading needs at least one state, no more than the plan's five boundaries, and a finite level.
 states_refused=$(panic_at Requires 'parareal.states_at(')

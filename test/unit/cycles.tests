@@ -1,5 +1,5 @@
 import ../../parareal { Cycle, Plan, find_cycles }
-import ../support/answers { numbers_in, states_after }
+import ../support/answers { bits_of, numbers_in, states_after }
 import ../support/models { spring, square }
 
 fn still(_time: F64, _state: [F64; 1]) -> [F64; 1] { [0.0] }
@@ -36,6 +36,18 @@ test "cycles run from rise to rise, however the plan is sliced" {
 test "rises and ties follow a backward run, whose periods aren't negative" {
   expect rounded(cycles_of(zigzag, Plan.new(12.0, 0.0, 4, 3, 1), 0.0), 4)
     == ["10.5556, 4.5556, -3, 5, 10", "6, 2.4, -2, 0, 6", "3.6, 3.1, -1, 3, 3"]
+}
+
+test "of 0 and -0, the first is a cycle's highest or lowest value" {
+  slices = each(1, 7)
+  plan = Plan.new(0.0, 7.0, slices, 7 / slices, 1)
+
+  topped = cycles_of([-1.0, -0.0, 0.0, -1.0, 0.0, -0.0, -1.0, 1.0], plan, 0.0)
+  expect bits_of(topped.map(cycle => [cycle.highest, cycle.time_of_highest]))
+    == bits_of([[-0.0, 1.0], [0.0, 4.0]])
+
+  bottomed = cycles_of([-1.0, 2.0, 0.0, -0.0, 2.0, -0.0, 0.0, 2.0], plan, 1.0)
+  expect bits_of(bottomed.map(cycle => [cycle.lowest])) == bits_of([[0.0], [-0.0]])
 }
 
 fn spring_cycles(max_rounds: Size) -> List<Cycle> {

@@ -2,7 +2,7 @@
 
 import ../../parareal { Options, Outcome, Plan }
 import ../support/answers { bits_of, converged, history_in }
-import ../support/models { pendulum }
+import ../support/models { growth, pendulum }
 
 // Each component's rate is the component itself.
 fn grow<n>(start: [F64; n], scales: [F64?], max_rounds: Size? = none) -> Outcome<n> {
@@ -26,6 +26,17 @@ test "a scale can make a run stop later, or sooner" {
   loose = converged(grow([1.0], [10_000.0]))
   expect loose.rounds == 1 and is_about(loose.last_change, 7.162e-5)
   expect loose.states[4][0].to_fixed(8) == "54.51943477"
+}
+
+test "a scale counts in a backward plan from totals too" {
+  (plan, options) = (Plan.from_totals(4.0, 0.0, 7, 4), Options { tolerance: 1e-4 })
+  usual = converged(parareal.integrate(plan, [1.0], growth, options))
+  expect usual.rounds == 2 and is_about(usual.last_change, 5.247e-5)
+  expect usual.states[4][0].to_fixed(8) == "0.01837422"
+
+  strict = converged(parareal.integrate(plan, [1.0], growth, options, [0.01]))
+  expect strict.rounds == 3 and is_about(strict.last_change, 4.777e-5)
+  expect strict.states[4][0].to_fixed(8) == "0.01837374"
 }
 
 test "a run that its scale keeps from converging has the same states" {
@@ -105,8 +116,8 @@ test "no scale makes a short estimate's change finite" {
 // A tremor about (1, 1) grows until its size is 0.1.
 fn tremor(_time: F64, state: [F64; 2]) -> [F64; 2] {
   (p, q) = (state[0] - 1.0, state[1] - 1.0)
-  growth = 0.05 * (1.0 - 100.0 * (p * p + q * q))
-  [q + growth * p, growth * q - p]
+  gain = 0.05 * (1.0 - 100.0 * (p * p + q * q))
+  [q + gain * p, gain * q - p]
 }
 
 test "scales catch a small tremor on a large value" {
