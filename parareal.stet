@@ -5,7 +5,8 @@ pub module
 must only panic explicitly
 
 import ./engine/cycles
-import ./engine/estimate as estimates { Estimate, is_finite }
+import ./engine/estimate as estimates { Estimate }
+import ./engine/finite { is_finite }
 import ./engine/method
 import ./engine/plan as plans
 import ./engine/rounds

@@ -4,7 +4,7 @@
 part proofs/cycles
 
 import parallel
-import ./estimate { is_finite }
+import ./finite { is_finite }
 import ./runge_kutta
 import ./trace as traces { Trace }
 import ./trace_method { Curve, curve_of }

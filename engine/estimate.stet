@@ -2,6 +2,7 @@
 
 part proofs/estimate
 
+import ./finite { is_finite }
 import ./method { Problem }
 
 // The start, or the accurate integrator's state at this boundary, holds a NaN or an infinity.
@@ -9,12 +10,6 @@ pub data NotFinite { boundary: Int }
 
 NotFinite is Shown {
   fn text(self) -> LogLine { "the state at boundary {@boundary} isn't finite" }
-}
-
-pub fn is_finite<n>(state: [F64; n]) -> Bool {
-  claim result == method.is_finite(state)
-
-  state.all(x => x.is_finite())
 }
 
 // The best guess so far at each boundary's state. The first `rounds` slices are *settled*: they end

@@ -3,7 +3,7 @@
 part proofs/samples
 
 import parallel
-import ./estimate { is_finite }
+import ./finite { is_finite }
 import ./plan { StepNumber }
 import ./runge_kutta
 import ./trace as traces { Trace }
