@@ -15,8 +15,13 @@ pub type Count = Int where 1 <= it <= max_steps
 pub type StepNumber = Int where 0 <= it <= max_steps
 
 // The equal steps that one integrator takes through the whole history.
-pub data Grid { start_time: F64, step_size: F64, slices: Count, steps_per_slice: Count }
-  where slices * steps_per_slice <= max_steps
+pub data Grid {
+  start_time: F64,
+  end_time: F64,
+  step_size: F64,
+  slices: Count,
+  steps_per_slice: Count,
+} where slices * steps_per_slice <= max_steps
 
 // How many steps come before a slice.
 pub fn Grid.steps_before(self, slice: Size) -> StepNumber {
@@ -28,6 +33,17 @@ pub fn Grid.steps_before(self, slice: Size) -> StepNumber {
 // The time after a number of steps. It isn't a running total, so it's the same wherever a run
 // began.
 pub inline fn Grid.time_after(self, steps: F64) -> F64 { steps.mul_add(@step_size, @start_time) }
+
+// The time of the point that so many whole steps lead to. The steps may fall short of the end by
+// rounding, but the last point doesn't.
+pub inline fn Grid.time_of(self, point: StepNumber) -> F64 {
+  if point == @steps_before(@slices) { @end_time } else { @time_after(F64(point)) }
+}
+
+// Whether `time` comes after `other` in the run's direction, which may be backward.
+pub inline fn Grid.is_past(self, time: F64, other: F64) -> Bool {
+  if @start_time <= @end_time { time > other } else { time < other }
+}
 
 pub type PlanError = time_not_finite | count_below_one | too_many_steps
 
@@ -124,11 +140,12 @@ pub fn Plan.boundary_time(self, boundary: Int) -> F64 {
   require 0 <= boundary <= @slices
 
   grid = fine_grid(self)
-  if boundary == @slices { @end_time } else { grid.time_after(F64(grid.steps_before(boundary))) }
+  grid.time_of(grid.steps_before(boundary))
 }
 
 pub fn fine_grid(plan: Plan) -> Grid {
   claim result.slices == plan.slices and result.steps_per_slice == plan.fine_steps_per_slice
+  claim identical(result.end_time, plan.end_time)
 
   grid_of(plan, plan.fine_steps_per_slice)
 }
@@ -143,9 +160,11 @@ fn grid_of(plan: Plan, steps_per_slice: Count) -> Grid {
   require plan.slices * steps_per_slice <= max_steps
 
   claim result.slices == plan.slices and result.steps_per_slice == steps_per_slice
+  claim identical(result.end_time, plan.end_time)
 
-  span = plan.end_time - plan.start_time
-  steps = F64(plan.slices * steps_per_slice)
+  (start_time, end_time, slices) = (plan.start_time, plan.end_time, plan.slices)
+  span = end_time - start_time
+  steps = F64(slices * steps_per_slice)
 
   // Rounding can put the last step just past the end, where a model may have no answer. The step
   // was only rounded twice, so this takes a pass or two. Taking 1 from a positive float's bits
@@ -155,12 +174,8 @@ fn grid_of(plan: Plan, steps_per_slice: Count) -> Grid {
     decreases length_bits
 
     step_size = F64.from_bits(length_bits).copysign(span)
-    grid = Grid { start_time: plan.start_time, step_size, slices: plan.slices, steps_per_slice }
-    if length_bits == 0 or not plan.is_past_end(grid.time_after(steps)) { return grid }
+    grid = Grid { start_time, end_time, step_size, slices, steps_per_slice }
+    if length_bits == 0 or not grid.is_past(grid.time_after(steps), end_time) { return grid }
     length_bits -= 1
   }
-}
-
-fn Plan.is_past_end(self, time: F64) -> Bool {
-  if @start_time <= @end_time { time > @end_time } else { time < @end_time }
 }

@@ -10,9 +10,9 @@ test "slices are equally long, forward or backward in time" {
 test "both integrators' steps fill a slice" {
   plan = Plan.new(1.0, 3.0, 4, 8, 2)
   expect fine_grid(plan)
-    == Grid { start_time: 1.0, step_size: 0.0625, slices: 4, steps_per_slice: 8 }
+    == Grid { start_time: 1.0, end_time: 3.0, step_size: 0.0625, slices: 4, steps_per_slice: 8 }
   expect coarse_grid(plan)
-    == Grid { start_time: 1.0, step_size: 0.25, slices: 4, steps_per_slice: 2 }
+    == Grid { start_time: 1.0, end_time: 3.0, step_size: 0.25, slices: 4, steps_per_slice: 2 }
 }
 
 test "boundaries rise from exactly the start to exactly the end" (

@@ -1,6 +1,12 @@
 import ../test/support/answers { bits_of }
 
-const grid = Grid { start_time: 0.3, step_size: 0.01, slices: 40, steps_per_slice: 35 }
+const grid = Grid {
+  start_time: 0.3,
+  end_time: 14.3,
+  step_size: 0.01,
+  slices: 40,
+  steps_per_slice: 35,
+}
 
 // Every component depends on the time and on its neighbor, so a mix-up of lanes shows.
 fn product_ring<n>(time: F64, state: [F64; n]) -> [F64; n] {

@@ -16,7 +16,7 @@ fn plain_step(t: F64, y: [F64; 2], h: F64) -> [F64; 2] {
 }
 
 test "a slice is the textbook's steps, to within rounding" (slice: u8, angle: i8, speed: i8) {
-  grid = Grid { start_time: -3.0, step_size: 0.1, slices: 256, steps_per_slice: 7 }
+  grid = Grid { start_time: -3.0, end_time: 176.2, step_size: 0.1, slices: 256, steps_per_slice: 7 }
   start = [F64(angle) / 64.0, F64(speed) / 64.0]
 
   var plain = start
@@ -30,7 +30,8 @@ test "a slice is the textbook's steps, to within rounding" (slice: u8, angle: i8
 
 // y' = y cos t, whose solution is exp(sin t).
 fn error_with(steps: Int) -> F64 {
-  grid = Grid { start_time: 0.0, step_size: 1.0 / F64(steps), slices: 1, steps_per_slice: steps }
+  step_size = 1.0 / F64(steps)
+  grid = Grid { start_time: 0.0, end_time: 1.0, step_size, slices: 1, steps_per_slice: steps }
   end = cross_slice(grid, 0, [1.0], (time, y) => [y[0] * time.cos()])
   (end[0] - F64(1).sin().exp()).abs()
 }

@@ -4,22 +4,21 @@
 import ./plan as plans { Grid, Plan, StepNumber }
 import ./trace_method
 
-pub data Trace<n> { grid: Grid, end_time: F64, boundary_states: [[F64; n]] }
+pub data Trace<n> { grid: Grid, boundary_states: [[F64; n]] }
   where 1 <= boundary_states.size <= grid.slices + 1
 
 pub fn Trace.new<n>(plan: Plan, boundary_states: [[F64; n]]) -> Trace<n> {
   require 1 <= boundary_states.size <= plan.slices + 1
 
-  Trace { grid: plans.fine_grid(plan), end_time: plan.end_time, boundary_states }
+  Trace { grid: plans.fine_grid(plan), boundary_states }
 }
 
 pub fn Trace.last_point<n>(self) -> StepNumber { @grid.steps_before(@boundary_states.size - 1) }
 
-// The steps may fall short of the plan's end by rounding, but its last boundary doesn't.
 pub inline fn Trace.time_of<n>(self, point: StepNumber) -> F64 {
   claim identical(result, trace_method.time_of(self, point))
 
-  if point == @grid.steps_before(@grid.slices) { @end_time } else { @grid.time_after(F64(point)) }
+  @grid.time_of(point)
 }
 
 // Whether a time is in the history. A NaN isn't.
@@ -38,14 +37,12 @@ pub inline fn Trace.point_for<n>(self, time: F64) -> StepNumber {
   claim result == 0 or not trace_method.is_past(self, result, time)
   claim result == trace_method.last_point(self) or trace_method.is_past(self, result + 1, time)
 
-  is_forward = @grid.start_time <= @end_time
   var low: StepNumber = 0, high = @last_point()
   while low < high {
     decreases high - low
 
     middle = high - (high - low) / 2
-    is_past = if is_forward { @time_of(middle) > time } else { @time_of(middle) < time }
-    if is_past { high = middle - 1 } else { low = middle }
+    if @grid.is_past(@time_of(middle), time) { high = middle - 1 } else { low = middle }
   }
 
   low

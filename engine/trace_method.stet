@@ -11,7 +11,7 @@ pub spec fn last_point<n>(trace: Trace<n>) -> Int {
 }
 
 pub spec fn time_of<n>(trace: Trace<n>, point: Int) -> F64 {
-  if point == trace.grid.slices * trace.grid.steps_per_slice { return trace.end_time }
+  if point == trace.grid.slices * trace.grid.steps_per_slice { return trace.grid.end_time }
 
   // No point is outside this range.
   method.time_after(trace.grid, F64(max(0, min(point, max_steps))))
@@ -35,7 +35,7 @@ pub spec fn is_in_history<n>(trace: Trace<n>, time: F64) -> Bool {
 }
 
 pub spec fn is_past<n>(trace: Trace<n>, point: Int, time: F64) -> Bool {
-  if trace.grid.start_time <= trace.end_time {
+  if trace.grid.start_time <= trace.grid.end_time {
     time_of(trace, point) > time
   } else {
     time_of(trace, point) < time
