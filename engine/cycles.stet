@@ -45,22 +45,37 @@ data Rise { time: F64, before: Extremes }
 // What's kept of some points in a row: their rises, and the extremes from the last of those on.
 data Tally { rises: List<Rise> = [], rest: Extremes = no_points }
 
-type SliceTally = whole(Tally) | not_finite_at(F64)
+type TallyResult = whole(Tally) | not_finite_at(F64)
 
+// Its claims are on `parareal.find_cycles`, where a user reads them.
 pub fn find<n>(
   trace: Trace<n>,
   rates: pure fn(F64, [F64; n]) -> [F64; n] uses nothing,
   quantity: pure fn(F64, [F64; n]) -> F64 uses nothing,
   level: F64,
 ) -> List<Cycle> fails PointNotFinite {
-  claim if succeeds {
-    curve = curve_of(trace, rates, quantity, level)
-    curve.is_finite_in(0, curve.points.size) and curve.has_cycles(result)
-  }
+  match tally_all(trace, rates, quantity, level) {
+    :whole(tally) => {
+      cycles = List.filled_by(max(tally.rises.size - 1, 0), k => {
+        cycle_between(tally.rises[k], tally.rises[k + 1])
+      })
 
-  claim if fails PointNotFinite { time } {
-    curve_of(trace, rates, quantity, level).first_blows_up_at(time, 0)
+      proof rises_bound_cycles(curve_of(trace, rates, quantity, level), tally, cycles)
+      cycles
+    }
+    :not_finite_at(time) => fail PointNotFinite { time }
   }
+}
+
+// Tallies the slices on all cores, and joins their tallies in order.
+fn tally_all<n>(
+  trace: Trace<n>,
+  rates: pure fn(F64, [F64; n]) -> [F64; n] uses nothing,
+  quantity: pure fn(F64, [F64; n]) -> F64 uses nothing,
+  level: F64,
+) -> TallyResult {
+  spec curve = curve_of(trace, rates, quantity, level)
+  claim result.describes(curve, 0, curve.points.size - 1)
 
   tallies = parallel.filled_by(trace.boundary_states.size, boundary => {
     tally_from(boundary, trace, rates, quantity, level)
@@ -68,38 +83,24 @@ pub fn find<n>(
 
   var total = Tally {}
   for boundary, tally in tallies {
-    invariant total.describes(curve_of(trace, rates, quantity, level), 0, point_of(trace, boundary))
-      or (boundary == 0 and identical(total, Tally {}))
-    invariant boundary == 0
-      or curve_of(trace, rates, quantity, level).is_finite_in(0, point_of(trace, boundary) + 1)
+    spec from = point_of(trace, boundary)
+
+    invariant total.describes(curve, 0, from) or (boundary == 0 and identical(total, Tally {}))
+    invariant boundary == 0 or curve.is_finite_in(0, from + 1)
 
     spec earlier = total
-    prove tally.describes(
-      curve_of(trace, rates, quantity, level),
-      point_of(trace, boundary),
-      point_of(trace, boundary + 1),
-    )
+    spec to = point_of(trace, boundary + 1)
+    prove tally.describes(curve, from, to)
     match tally {
       :whole(later) => {
         total.join(later)
-        proof tallies_join(
-          curve_of(trace, rates, quantity, level),
-          earlier,
-          later,
-          total,
-          0,
-          point_of(trace, boundary),
-          point_of(trace, boundary + 1),
-        )
+        proof tallies_join(curve, earlier, later, total, 0, from, to)
       }
-      :not_finite_at(time) => fail PointNotFinite { time }
+      :not_finite_at(time) => return :not_finite_at(time)
     }
   }
 
-  List.filled_by(
-    max(total.rises.size - 1, 0),
-    k => cycle_between(total.rises[k], total.rises[k + 1]),
-  )
+  :whole(total)
 }
 
 // Tallies the points after a boundary, up to and including the next one. The last boundary has
@@ -110,14 +111,11 @@ fn tally_from<n>(
   rates: pure fn(F64, [F64; n]) -> [F64; n] uses nothing,
   quantity: pure fn(F64, [F64; n]) -> F64 uses nothing,
   level: F64,
-) -> SliceTally {
+) -> TallyResult {
   require boundary < trace.boundary_states.size
 
-  claim result.describes(
-    curve_of(trace, rates, quantity, level),
-    point_of(trace, boundary),
-    point_of(trace, boundary + 1),
-  )
+  spec curve = curve_of(trace, rates, quantity, level)
+  claim result.describes(curve, point_of(trace, boundary), point_of(trace, boundary + 1))
 
   first = trace.grid.steps_before(boundary)
   var state = trace.boundary_states[boundary]
@@ -129,9 +127,9 @@ fn tally_from<n>(
   last = trace.grid.steps_before(boundary + 1)
   for point in first + 1..last + 1 {
     invariant identical(state, trace_method.state_of(trace, point - 1, rates))
-    invariant previous.is_at(curve_of(trace, rates, quantity, level), point - 1)
-    invariant tally.describes(curve_of(trace, rates, quantity, level), first, point - 1)
-    invariant curve_of(trace, rates, quantity, level).is_finite_in(first, point)
+    invariant previous.is_at(curve, point - 1)
+    invariant tally.describes(curve, first, point - 1)
+    invariant curve.is_finite_in(first, point)
 
     state = if point < last {
       runge_kutta.advance(trace.grid, point - 1, 1, state, rates)
@@ -142,10 +140,10 @@ fn tally_from<n>(
     prove identical(state, trace_method.state_of(trace, point, rates))
     time = trace.time_of(point)
     next = measure(time, state, quantity) else return :not_finite_at(time)
-    prove next.is_at(curve_of(trace, rates, quantity, level), point)
+    prove next.is_at(curve, point)
     spec earlier = tally
     tally.add_point(previous, next, level)
-    proof tally_grows(curve_of(trace, rates, quantity, level), earlier, tally, first, point)
+    proof tally_grows(curve, earlier, tally, first, point)
     previous = next
   }
 

@@ -28,6 +28,7 @@ StateNotFinite is Shown {
 // An entry of the caller's list, and the point that its time takes.
 data Request { index: Size, time: F64, point: StepNumber }
 
+// Its claims are on `parareal.states_at`, where a user reads them.
 pub fn states_at<n>(
   trace: Trace<n>,
   rates: pure fn(F64, [F64; n]) -> [F64; n] uses nothing,
@@ -46,7 +47,8 @@ pub fn states_at<n>(
   states
 }
 
-// Shares out just the slices that have a time in them.
+// Sets each of `states` to the state for its time. The times are sorted and grouped by slice, and
+// the groups are read on all cores. So a slice takes one pass, or none if it has no times.
 fn read_slices<n>(
   trace: Trace<n>,
   rates: pure fn(F64, [F64; n]) -> [F64; n] uses nothing,
@@ -55,9 +57,26 @@ fn read_slices<n>(
 ) {
   require states.size == times.size
 
-  claim every i, time in times {
-    identical(states[i], trace_method.state_for(trace, time, rates))
-  }
+  spec wanted = states_for(trace, times, rates)
+  claim identical(states, wanted)
+
+  requests = sorted_requests(trace, times)
+  by_slice = requests.chunks_by(request => request.point / trace.grid.steps_per_slice)
+  answers = parallel.map(by_slice, group => {
+    read_in_turn(trace, rates, group.map(request => request.time))
+  })
+
+  prove every g, group in by_slice { are_answers_to(group, answers[g], wanted) }
+  put_in_order(by_slice, answers, edit states)
+  proof placing_mixes_nothing(by_slice, answers, states, wanted)
+  proof groups_lose_nothing(requests, trace.grid.steps_per_slice, states, wanted)
+  proof order_loses_nothing(requests, states, wanted)
+}
+
+// A request for each time, in the order of their points.
+fn sorted_requests<n>(trace: Trace<n>, times: [F64]) -> List<Request> {
+  claim every request in result { identical(times.get(request.index), request.time) }
+  claim every i in 0..times.size { is_requested(i, result) }
 
   var requests = parallel.filled_by(times.size, index => {
     Request { index, time: times[index], point: trace.point_for(times[index]) }
@@ -65,52 +84,43 @@ fn read_slices<n>(
 
   spec unsorted = requests
   requests.sort_by_int(request => request.point)
-  by_slice = requests.chunks_by(request => request.point / trace.grid.steps_per_slice)
-  answers = parallel.map(by_slice, group => {
-    read_in_turn(trace, rates, group.map(request => request.time))
-  })
-
-  prove every g, group in by_slice {
-    answers[g].size == group.size and every k, request in group {
-      request.index < times.size
-        and identical(answers[g][k], states_for(trace, times, rates)[request.index])
-    }
+  prove every i in 0..times.size { is_requested(i, requests) } by {
+    prove requests.has(unsorted[i])
   }
 
-  for g, group in by_slice {
-    invariant states.size == times.size
-    invariant every done in 0..g {
-      are_answered(by_slice[done], states, states_for(trace, times, rates))
-    }
+  requests
+}
+
+// Puts each group's answers where its requests were in the caller's list.
+fn put_in_order<n>(groups: [[Request]], answers: [List<[F64; n]>], edit states: [[F64; n]]) {
+  require answers.size == groups.size
+
+  proved require every g, group in groups {
+    answers[g].size == group.size and every request in group { request.index < states.size }
+  }
+
+  claim every group in groups { are_placed(group, groups, answers, states) }
+
+  for g, group in groups {
+    invariant every done in 0..g { are_placed(groups[done], groups, answers, states) }
 
     spec before = states
     for k, request in group {
-      invariant states.size == times.size
       invariant every i in 0..states.size {
-        identical(states[i], before[i]) or identical(states[i], states_for(trace, times, rates)[i])
+        identical(states[i], before[i]) or is_answer_for(i, states[i], groups, answers)
       }
 
-      invariant every done in 0..k {
-        identical(states[group[done].index], states_for(trace, times, rates)[group[done].index])
-      }
+      invariant are_placed(group[..k], groups, answers, states)
 
       fits = request.index < states.size and k < answers[g].size
 
-      // The test below stays, since a user's build doesn't repeat this proof.
+      // The check below stays, since a user's build doesn't repeat this proof.
       prove fits
       if not fits { panic("the answers don't match the requests") }
 
       states[request.index] = answers[g][k]
     }
   }
-
-  proof groups_lose_nothing(
-    requests,
-    trace.grid.steps_per_slice,
-    states,
-    states_for(trace, times, rates),
-  )
-  proof order_loses_nothing(unsorted, requests, states, states_for(trace, times, rates))
 }
 
 // Reads some times on one core. Each goes on from the last one's point if that's on its way, so one

@@ -30,7 +30,7 @@ spec fn Tally.describes(self, curve: Curve, from: Int, to: Int) -> Bool {
     }
 }
 
-spec fn SliceTally.describes(self, curve: Curve, from: Int, to: Int) -> Bool {
+spec fn TallyResult.describes(self, curve: Curve, from: Int, to: Int) -> Bool {
   match self {
     :whole(tally) => tally.describes(curve, from, to) and curve.is_finite_in(from, to + 1)
     :not_finite_at(time) => curve.first_blows_up_at(time, from)
@@ -141,4 +141,21 @@ proof fn tally_grows(curve: Curve, earlier: Tally, tally: Tally, from: Int, to: 
   require earlier.describes(curve, from, to - 1), tally.has_added(earlier, curve, to)
   require curve.points[to].is_finite()
   claim tally.describes(curve, from, to)
+}
+
+// The cycles between a whole curve's tallied rises are the curve's own.
+proof fn rises_bound_cycles(curve: Curve, tally: Tally, cycles: [Cycle]) {
+  require tally.describes(curve, 0, curve.points.size - 1)
+  require cycles.size == max(tally.rises.size - 1, 0)
+  require every k, cycle in cycles {
+    identical(cycle, cycle_between(tally.rises[k], tally.rises[k + 1]))
+  }
+
+  claim curve.has_cycles(cycles)
+
+  rises = curve.rises(0, curve.points.size - 1)
+  prove every k, cycle in cycles { curve.is_cycle(cycle, rises[k], rises[k + 1]) } by {
+    prove identical(tally.rises[k + 1].before, extremes_of(curve, rises[k], rises[k + 1]))
+    unfold extremes_of(curve, rises[k], rises[k + 1])
+  }
 }
