@@ -132,7 +132,7 @@ fn tally_from<n>(
     invariant curve.is_finite_in(first, point)
 
     state = if point < last {
-      runge_kutta.advance(trace.grid, point - 1, 1, state, rates)
+      runge_kutta.take_steps(trace.grid, point - 1, 1, state, rates)
     } else {
       trace.boundary_states[boundary + 1]
     }

@@ -92,7 +92,7 @@ fn advance_alone<n>(
 
   claim identical(result, stretch.after_steps(offset, stretch.steps, start, rates))
 
-  runge_kutta.advance(stretch.grid, stretch.step_number(offset, 0), stretch.steps, start, rates)
+  runge_kutta.take_steps(stretch.grid, stretch.step_number(offset, 0), stretch.steps, start, rates)
 }
 
 // Shares the slices evenly among as many groups as they can fill, so that no lane is left empty.
@@ -143,7 +143,7 @@ fn group_bounds<lanes>(slices: Size) -> List<Size> {
 }
 
 // Advances a group on one core. If it has more slices than lanes, they take turns: the stretch is
-// cut into a piece for each lane, and the lanes go round and round the slices, a piece at a time.
+// cut into a piece for each lane, and the lanes make laps of the slices, a piece at a time.
 fn advance_group<n, lanes>(
   stretch: Stretch,
   edit states: [[F64; n]],
@@ -154,7 +154,7 @@ fn advance_group<n, lanes>(
   claim stretch.carries(old states, states, rates)
 
   piece = if states.size > lanes { stretch.steps / lanes } else { 0 }
-  if piece > 0 { go_round<n, lanes>(stretch, piece, edit states, rates) }
+  if piece > 0 { take_laps<n, lanes>(stretch, piece, edit states, rates) }
 
   done = piece * lanes
   rest = Stretch { ..stretch, steps_done: stretch.steps_done + done, steps: stretch.steps - done }
@@ -164,9 +164,9 @@ fn advance_group<n, lanes>(
   }
 }
 
-// Takes the stretch's first pieces, one for each lane. Every slice has a turn at the first piece,
-// then every slice at the piece that follows it, and so on.
-fn go_round<n, lanes>(
+// Takes the stretch's first pieces, one for each lane. In the first lap every slice has a turn at
+// the first piece, in the next lap at the piece that follows it, and so on.
+fn take_laps<n, lanes>(
   stretch: Stretch,
   piece: Size,
   edit states: [[F64; n]],
@@ -241,7 +241,7 @@ fn take_turns<n, lanes>(
     starts[lane] = states[offset]
   }
 
-  ends = runge_kutta.advance_side_by_side(piece.grid, first_steps, piece.steps, starts, rates)
+  ends = runge_kutta.take_steps_side_by_side(piece.grid, first_steps, piece.steps, starts, rates)
   for lane in 0..lanes { states[wrapped(first + lane, states.size)] = ends[lane] }
 }
 

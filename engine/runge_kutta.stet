@@ -24,12 +24,12 @@ pub fn cross_slice<n>(
 
   claim identical(result, method.across(grid, slice, start, rates))
 
-  advance(grid, grid.steps_before(slice), grid.steps_per_slice, start, rates)
+  take_steps(grid, grid.steps_before(slice), grid.steps_per_slice, start, rates)
 }
 
 // Returns the state after some steps, the first of which is the grid's step number `first_step`.
 // Taking them in several calls gives the same bits as taking them in one.
-internal fn advance<n>(
+internal fn take_steps<n>(
   grid: Grid,
   first_step: StepNumber,
   steps: Size,
@@ -39,11 +39,17 @@ internal fn advance<n>(
   proved require first_step + steps <= max_steps
   claim identical(result, method.after_steps(grid, first_step, steps, start, rates))
 
-  if n > max_side_by_side_components { return run_large(grid, first_step, steps, start, rates) }
-  run(grid, first_step, steps, start, rates)
+  if n > max_side_by_side_components {
+    return take_steps_vectorized(grid, first_step, steps, start, rates)
+  }
+
+  step_loop(grid, first_step, steps, start, rates)
 }
 
-simd fn run_large<n>(
+// The same loop as a `simd` function, for a model that's too large for lanes. That vectorizes the
+// model's own loops, which made a dense one of 30 components four times as fast as lanes did. A
+// smaller model can be twice as slow this way, so `take_steps` itself isn't `simd`.
+simd fn take_steps_vectorized<n>(
   grid: Grid,
   first_step: StepNumber,
   steps: Size,
@@ -53,10 +59,11 @@ simd fn run_large<n>(
   proved require first_step + steps <= max_steps
   claim identical(result, method.after_steps(grid, first_step, steps, start, rates))
 
-  run(grid, first_step, steps, start, rates)
+  step_loop(grid, first_step, steps, start, rates)
 }
 
-inline fn run<n>(
+// This is inline so that each of the two above has its own copy, built in its own way.
+inline fn step_loop<n>(
   grid: Grid,
   first_step: StepNumber,
   steps: Size,
@@ -73,14 +80,14 @@ inline fn run<n>(
 
     // A step's number is the same float wherever the run began, since these sums don't round.
     proof floats_add_exactly(first_step, step)
-    state = take_step(grid, F64(first_step) + F64(step), state, rates)
+    state = step_on_grid(grid, F64(first_step) + F64(step), state, rates)
   }
 
   state
 }
 
 // The state after one step, whose number is given as a float.
-inline fn take_step<n>(
+inline fn step_on_grid<n>(
   grid: Grid,
   number: F64,
   state: [F64; n],
@@ -88,14 +95,18 @@ inline fn take_step<n>(
 ) -> [F64; n] {
   claim identical(result, method.after_step(grid, number, state, rates))
 
-  after_step(grid.step_size, state, (part, stage) => rates(grid.time_after(number + part), stage))
+  four_stage_step(
+    grid.step_size,
+    state,
+    (part, stage) => rates(grid.time_after(number + part), stage),
+  )
 }
 
 // The state at `end_time`, after one step that's on no grid. With no time to cross, it takes no
 // step.
 //
 // As a `simd` function it has a stack frame of its own. Inlined, its stages would stay beneath
-// `run_large`'s, and the largest state wouldn't fit.
+// those of `take_steps_vectorized`, and the largest state wouldn't fit.
 pub simd fn step_between<n>(
   start_time: F64,
   end_time: F64,
@@ -116,14 +127,14 @@ pub simd fn step_between<n>(
   // Adding the whole step to the start could round past the end, where a model may have no answer.
   step_size = end_time - start_time
   middle = step_size.mul_add(0.5, start_time)
-  after_step(step_size, start, (part, stage) => {
+  four_stage_step(step_size, start, (part, stage) => {
     rates(if part == 0.0 { start_time } else if part == 0.5 { middle } else { end_time }, stage)
   })
 }
 
-// Does what `advance` does for several states at once, and gives the same bits. They're laid out as
-// one long state, in which each component fills a vector or two.
-internal fn advance_side_by_side<n, lanes>(
+// Does what `take_steps` does for several states at once, and gives the same bits. They're laid out
+// as one long state, in which each component fills a vector or two.
+internal fn take_steps_side_by_side<n, lanes>(
   grid: Grid,
   first_steps: [StepNumber; lanes],
   steps: Size,
@@ -145,9 +156,9 @@ internal fn advance_side_by_side<n, lanes>(
   }
 
   joined_end = if n <= max_joined_components {
-    run_joined<n, lanes>(grid, first_steps, steps, joined_start, rates)
+    take_steps_joined<n, lanes>(grid, first_steps, steps, joined_start, rates)
   } else {
-    run_lane_by_lane<n, lanes>(grid, first_steps, steps, joined_start, rates)
+    take_steps_lane_by_lane<n, lanes>(grid, first_steps, steps, joined_start, rates)
   }
 
   var ends = starts
@@ -189,7 +200,7 @@ inline fn as_floats<lanes>(steps: [StepNumber; lanes]) -> [F64; lanes] {
 
 // Steps the long state as if it were one model's. One slice's stages each wait for the last, so a
 // small model leaves the processor time for several at once.
-simd fn run_joined<n, lanes>(
+simd fn take_steps_joined<n, lanes>(
   grid: Grid,
   first_steps: [StepNumber; lanes],
   steps: Size,
@@ -203,7 +214,7 @@ simd fn run_joined<n, lanes>(
   var joined = start
   for step in 0..steps {
     spec before = joined
-    joined = take_joined_step<n, lanes>(grid, firsts, F64(step), joined, rates)
+    joined = joined_step_on_grid<n, lanes>(grid, firsts, F64(step), joined, rates)
     prove every lane in 0..lanes {
       identical(
         lane_of<n, lanes>(joined, lane),
@@ -222,7 +233,7 @@ simd fn run_joined<n, lanes>(
   joined
 }
 
-inline fn take_joined_step<n, lanes>(
+inline fn joined_step_on_grid<n, lanes>(
   grid: Grid,
   firsts: [F64; lanes],
   step: F64,
@@ -236,7 +247,7 @@ inline fn take_joined_step<n, lanes>(
     )
   }
 
-  next = after_step(grid.step_size, joined, (part, stage) => {
+  next = four_stage_step(grid.step_size, joined, (part, stage) => {
     joined_rates<n, lanes>(grid, firsts, step, part, stage, rates)
   })
 
@@ -309,7 +320,7 @@ inline fn joined_rates<n, lanes>(
 // Takes a whole step in each lane, in a loop that the compiler vectorizes. This mustn't be `simd`,
 // since the compiler would then vectorize the model's own loops in place of this one, which is
 // several times slower. Its `mul_add`s still get it AVX2.
-fn run_lane_by_lane<n, lanes>(
+fn take_steps_lane_by_lane<n, lanes>(
   grid: Grid,
   first_steps: [StepNumber; lanes],
   steps: Size,
@@ -339,7 +350,7 @@ fn run_lane_by_lane<n, lanes>(
       }
 
       proof floats_add_exactly(first_steps[lane], step)
-      next = take_step(grid, firsts[lane] + F64(step), read_lane<n, lanes>(joined, lane), rates)
+      next = step_on_grid(grid, firsts[lane] + F64(step), read_lane<n, lanes>(joined, lane), rates)
       write_lane<n, lanes>(edit joined, lane, next)
     }
   }
@@ -349,9 +360,9 @@ fn run_lane_by_lane<n, lanes>(
   end
 }
 
-// The state one step later. `rates_at` is given the part of the step that has passed, in place of a
-// time.
-inline fn after_step<n>(
+// The Runge-Kutta formula itself, which every kind of step uses. It knows nothing of the time, so
+// `rates_at` is given the part of the step that has passed.
+inline fn four_stage_step<n>(
   step_size: F64,
   state: [F64; n],
   rates_at: pure fn(F64, [F64; n]) -> [F64; n] uses nothing,

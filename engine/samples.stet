@@ -147,7 +147,7 @@ fn read_in_turn<n>(
       (reached, state) = (first, trace.boundary_states[boundary])
     }
 
-    state = runge_kutta.advance(trace.grid, reached, point - reached, state, rates)
+    state = runge_kutta.take_steps(trace.grid, reached, point - reached, state, rates)
     reached = point
     answers.push(runge_kutta.step_between(trace.time_of(point), time, state, rates))
   }
