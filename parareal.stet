@@ -85,6 +85,7 @@ pub fn integrate<n>(
       and problem.is_unconverged_before(history.rounds, options.tolerance, scales, rates)
   }
 
+  // Each state's time is its boundary's.
   claim if succeeds and result is :converged(history) | :stopped_early(history) {
     every k in 0..history.times.size { identical(history.times[k], plan.boundary_time(k)) }
   }
@@ -96,17 +97,22 @@ pub fn integrate<n>(
       and problem.is_unconverged_before(boundary, options.tolerance, scales, rates)
   }
 
+  // A run is called converged only if its change is below the tolerance or it ran every round, and
+  // it then has every boundary.
   claim if succeeds and result is :converged(history) {
     (history.last_change < options.tolerance or history.rounds == plan.slices)
       and history.states.size == plan.slices + 1
   }
 
+  // A run stops early only at the caller's limit on rounds, and only if it hasn't converged.
   claim if succeeds and result is :stopped_early(history) {
     history.rounds == options.max_rounds
       and history.rounds < plan.slices
       and not (history.last_change < options.tolerance)
   }
 
+  // It never runs more rounds than were allowed. The history begins with the start, reaches at
+  // least the last settled boundary, has a time for each state, and holds no NaN or infinity.
   claim if succeeds and result is :converged(history) | :stopped_early(history) {
     history.rounds <= min(plan.slices, options.max_rounds else plan.slices)
       and history.times.size == history.states.size

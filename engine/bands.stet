@@ -249,7 +249,7 @@ fn Band.advance<n>(
 }
 
 // This is proved never to be called. A user's build doesn't repeat that proof, so it keeps the
-// tests.
+// checks that lead here.
 fn out_of_step() -> never {
   proved require false
 

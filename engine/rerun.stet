@@ -17,10 +17,14 @@ inline fn lanes_for<n>(slices: Size, may_group: Bool) -> Lanes {
 
 // Roughly how many steps a core takes in these slices, in the time of one step in a lone slice. A
 // larger model gains less, since by itself it already keeps more of the processor busy.
+//
+// The 9 is what the benchmark's star gains with AVX-512, and the 2 is what its chain gains. No
+// measurement is on record for the 4 between them. They only size the bands' lead, so a poor one
+// costs time and never changes the answer.
 pub fn speedup<n>(slices: Size, may_group: Bool) -> Size {
   match lanes_for<n>(slices, may_group) {
     :one => 1
-    :eight => if n <= 8 { 4 } else { 2 }
+    :eight => if n <= runge_kutta.max_joined_components { 4 } else { 2 }
     :sixteen => 9
   }
 }
@@ -121,7 +125,7 @@ fn advance_in_groups<n, lanes>(
       and group.size >= lanes
       and stretch.first_slice + bounds[k] + group.size <= stretch.grid.slices
 
-    // The test below stays, since a user's build doesn't repeat this proof.
+    // The check below stays, since a user's build doesn't repeat this proof.
     prove fits
     if not fits { panic("a group doesn't match its bounds") }
 

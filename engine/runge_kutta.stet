@@ -7,7 +7,7 @@ import ./method
 import ./plan { Grid, StepNumber, max_steps }
 
 // With more components than this, a joined state spills out of the registers.
-const max_joined_components = 8
+pub const max_joined_components = 8
 
 // Past this many components, the compiler often can't vectorize across slices. A model's own loops
 // are then long enough to be worth vectorizing instead.
