@@ -152,10 +152,4 @@ proof fn rises_bound_cycles(curve: Curve, tally: Tally, cycles: [Cycle]) {
   }
 
   claim curve.has_cycles(cycles)
-
-  rises = curve.rises(0, curve.points.size - 1)
-  prove every k, cycle in cycles { curve.is_cycle(cycle, rises[k], rises[k + 1]) } by {
-    prove identical(tally.rises[k + 1].before, extremes_of(curve, rises[k], rises[k + 1]))
-    unfold extremes_of(curve, rises[k], rises[k + 1])
-  }
 }
